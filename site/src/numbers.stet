@@ -1,0 +1,5 @@
+// The numbers that are painted on the balls.
+
+pub const ball_count = 20
+
+pub type Number = Int where 1 <= it <= ball_count
