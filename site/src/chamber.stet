@@ -1,0 +1,89 @@
+// The chamber and the parts that can be placed in it. It's a circle of radius 1 around the origin,
+// and y runs down.
+import math { pi }
+import vectors { vec2 }
+import ./loading { Place }
+
+pub type Point = vectors.Vec2<F64>
+
+pub const ball_radius = 0.105
+
+// ## The rack
+
+pub const rack_pitch = 0.22
+pub const rack_bottom = 0.765
+
+// Where the center of a ball is held until the blower starts.
+pub fn rack_spot(place: Place) -> Point {
+  (column, row) = (place % loading.columns, place / loading.columns)
+  vec2(F64(column - loading.columns / 2) * rack_pitch, rack_bottom - F64(row) * rack_pitch)
+}
+
+// ## The blower
+
+const widest_blower_angle = pi / 3.0
+
+// `bearing` is the angle round the wall from the bottom, and `aim` is the angle away from the
+// chamber's center. Both are in radians, and are positive to the right.
+pub data Blower { bearing: F64 = 0.0, aim: F64 = 0.0 }
+
+pub fn Blower.nozzle(self) -> Point { vec2(@bearing.sin(), @bearing.cos()) }
+
+pub fn Blower.heading(self) -> Point { from_top(@aim - @bearing) }
+
+pub fn Blower.move_toward(edit self, target: Point) {
+  @bearing = target.x.atan2(target.y).clamp(-widest_blower_angle, widest_blower_angle)
+}
+
+pub fn Blower.aim_at(edit self, target: Point) {
+  (inward, wanted) = (@nozzle() * -1.0, target - @nozzle())
+  angle = inward.cross(wanted).atan2(inward.dot(wanted))
+  @aim = angle.clamp(-widest_blower_angle, widest_blower_angle)
+}
+
+// The unit vector that's this many radians clockwise from straight up.
+fn from_top(angle: F64) -> Point { vec2(angle.sin(), -angle.cos()) }
+
+// ## The exit tube
+
+// The tube is wide enough for just one ball, and ends in a cup this far from the chamber's center.
+pub const tube_half_width = 0.135
+pub const cup_distance = 1.3
+
+// This stops the tube short of the blower, wherever that is.
+const widest_tube_angle = pi * 0.53
+
+// The tube leads straight out through the wall, along the unit vector `axis`.
+pub data Tube { axis: Point = vec2(0.0, -1.0) }
+
+pub fn Tube.move_toward(edit self, target: Point) {
+  @axis = from_top(target.x.atan2(-target.y).clamp(-widest_tube_angle, widest_tube_angle))
+}
+
+// Whether a ball whose center is here has wholly left the chamber and is inside the tube.
+pub fn Tube.holds(self, at: Point) -> Bool {
+  @axis.dot(at) >= 1.0 + ball_radius and @axis.cross(at).abs() <= tube_half_width
+}
+
+// ## Baffles
+
+pub const max_baffles = 4
+pub const baffle_radius = 0.022
+
+// A baffle stays above this line, so that it can't run through the rack.
+pub const lowest_baffle = -0.04
+
+// A straight bar with round ends, which stops both balls and air.
+pub data Baffle { from: Point, to: Point }
+
+pub fn Baffle.nearest_to(self, at: Point) -> Point {
+  span = @to - @from
+  share = (at - @from).dot(span) / max(span.length_squared(), 1e-9)
+  @from + span * share.clamp(0.0, 1.0)
+}
+
+// The nearest place to `target` where the end of a baffle may go.
+pub fn baffle_end_near(target: Point) -> Point {
+  inside = target / max(target.length() / 0.97, 1.0)
+  vec2(inside.x, min(inside.y, lowest_baffle))
+}
