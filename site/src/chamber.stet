@@ -82,6 +82,13 @@ pub fn Baffle.nearest_to(self, at: Point) -> Point {
   @from + span * share.clamp(0.0, 1.0)
 }
 
+// Whether the straight line from `a` to `b` crosses the baffle.
+pub fn Baffle.separates(self, a: Point, b: Point) -> Bool {
+  (span, path) = (@to - @from, b - a)
+  span.cross(a - @from) * span.cross(b - @from) < 0.0
+    and path.cross(@from - a) * path.cross(@to - a) < 0.0
+}
+
 // The nearest place to `target` where the end of a baffle may go.
 pub fn baffle_end_near(target: Point) -> Point {
   inside = target / max(target.length() / 0.97, 1.0)
