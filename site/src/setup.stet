@@ -1,0 +1,24 @@
+// Everything that a teacher or a pupil can choose about the machine.
+import ./chamber { Baffle, Blower, Tube }
+import ./loading { Loading }
+import ./numbers { Number }
+
+pub type MixingTenths = Int where 0 <= it <= 100
+pub type ExtraPercent = Int where 1 <= it <= 100
+
+// The blower runs for `mixing_tenths` tenths of a second before the tube opens. Each ball in
+// `heavy` weighs `extra_percent` more than the others.
+pub data Setup {
+  loading: Loading = Loading.in_order(),
+  mixing_tenths: MixingTenths = 60,
+  heavy: List<Number> = [],
+  extra_percent: ExtraPercent = 30,
+  blower: Blower = Blower {},
+  tube: Tube = Tube {},
+  baffles: List<Baffle> = [],
+}
+
+// An ordinary ball's mass is 1.
+pub fn Setup.mass_of(self, number: Number) -> F64 {
+  if @heavy.has(number) { 1.0 + F64(@extra_percent) / 100.0 } else { 1.0 }
+}
