@@ -3,19 +3,21 @@
 import vectors { vec2 }
 import ./chamber { Baffle, Blower, Point }
 
-const blower_speed = 7.5
+const blower_speed = 12.0
 const nozzle_half_width = 0.11
 const fan_angle = 0.2
 const stream_count = 16
 
 // A puff moves this far at each step, keeps this share of its speed, and is dropped once it's slow.
 const stride = 0.04
-const kept_speed = 0.984
+const kept_speed = 0.975
 const least_speed = 0.9
 
 // How near a puff comes to a surface before it turns, and how far away a ball can feel it.
 const clearance = 0.05
 const reach = 0.2
+
+const eddies_per_second = 1.7
 
 const grid_cells = 48
 
@@ -36,6 +38,17 @@ pub fn Air.new(blower: Blower, baffles: [Baffle]) -> Air {
 pub fn Air.velocity_at(self, at: Point) -> Point {
   @grid[cell_of(at.y) * grid_cells + cell_of(at.x)]
 }
+
+// The steady flow with eddies in it, which swing it from side to side. They depend only on the
+// place and the time since the run began, so they're the same in every copy.
+pub fn Air.gust_at(self, at: Point, seconds: F64) -> Point {
+  steady = @velocity_at(at)
+  swing = zigzag(at.y + seconds * eddies_per_second)
+  steady + steady.perpendicular() * swing
+}
+
+// Goes from 1 to -1 and back as `turns` grows by one. It's much cheaper than a cosine.
+fn zigzag(turns: F64) -> F64 { 4.0 * (turns - turns.floor() - 0.5).abs() - 1.0 }
 
 fn cell_of(coordinate: F64) -> Int {
   ((coordinate + 1.0) / 2.0 * F64(grid_cells)).to_int_clamped(0, grid_cells - 1)

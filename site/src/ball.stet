@@ -6,9 +6,9 @@ import ./numbers { Number }
 pub const ticks_per_second = 120
 pub const tick_seconds = 1.0 / F64(ticks_per_second)
 
-const gravity = 5.0
-const drag = 2.6
-const bounciness = 0.8
+const gravity = 6.0
+const drag = 1.8
+const bounciness = 0.88
 
 // This keeps a ball from passing through a baffle between one tick and the next.
 const top_speed = 7.0

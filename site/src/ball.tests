@@ -18,14 +18,14 @@ test "a collision keeps momentum and adds no energy" (x: i8, y: i8, speed: i8, e
 test "a ball that's hit head on takes most of the speed" {
   var a = ball_at(0.0, 0.0, vec2(1.0, 0.0)), b = ball_at(0.2, 0.0, Point.zero())
   collide(edit a, edit b)
-  expect (b.velocity.x - 0.9).abs() < 1e-9
+  expect (b.velocity.x - 0.94).abs() < 1e-9
   expect (b.at.x - a.at.x - 2.0 * ball_radius).abs() < 1e-9
 }
 
 test "a wind that lifts an ordinary ball lets a heavy one sink" {
   var light = ball_at(0.0, 0.0, Point.zero()), heavy = ball_at(0.0, 0.0, Point.zero(), mass: 1.5)
-  light.fly(vec2(0.0, -2.4))
-  heavy.fly(vec2(0.0, -2.4))
+  light.fly(vec2(0.0, -4.0))
+  heavy.fly(vec2(0.0, -4.0))
   expect light.at.y < 0.0 < heavy.at.y
 }
 
