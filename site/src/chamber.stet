@@ -48,7 +48,7 @@ fn from_top(angle: F64) -> Point { vec2(angle.sin(), -angle.cos()) }
 
 // The tube is wide enough for just one ball, and ends in a cup this far from the chamber's center.
 pub const tube_half_width = 0.135
-pub const cup_distance = 1.3
+pub const cup_distance = 1.26
 
 // This stops the tube short of the blower, wherever that is.
 const widest_tube_angle = pi * 0.53

@@ -90,7 +90,7 @@ test "in any setup, no ball jumps or gets out except by the tube" (seed: u32) {
     before = copy machine
     machine.step(rig)
     for ball in machine.balls {
-      is_in_bore = 0.0 < tube.axis.dot(ball.at) < 1.31 and tube.axis.cross(ball.at).abs() < 0.135
+      is_in_bore = 0.0 < tube.axis.dot(ball.at) < 1.27 and tube.axis.cross(ball.at).abs() < 0.135
       expect ball.at.length() < 0.8951 or (is_in_bore and before.tick >= rig.opening_tick())
       expect (ball.at - position_of(before, ball.number)).length() < 3.0 * ball_radius
     }

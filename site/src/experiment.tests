@@ -1,0 +1,48 @@
+import vectors { vec2 }
+import ./chamber { Baffle }
+
+fn after_runs(setup: Setup, runs: Int) -> Experiment {
+  var experiment = Experiment(setup, 1)
+  while experiment.runs - experiment.flights.size < runs { experiment.step() }
+  experiment
+}
+
+test "a second of mixing is caught at the first look" {
+  expect after_runs(Setup { mixing_tenths: 10 }, 250).trial.verdict() == :biased(200)
+}
+
+test "six seconds of mixing passes its first looks, and nearly every run draws a ball" {
+  set_time_limit(2m)
+  experiment = after_runs(Setup {}, 2100)
+  expect experiment.trial.verdict() == :nothing_yet(2000)
+  expect experiment.empty_runs < 21
+}
+
+test "heavy balls are drawn less, and that's caught" {
+  set_time_limit(2m)
+  trial = after_runs(Setup { heavy: [3, 8, 14], extra_percent: 100 }, 750).trial
+  expect trial.verdict() is :biased(_)
+  expect [3, 8, 14].all(number => trial.tally.wins(number) < trial.tally.draws / 40)
+}
+
+test "with the tube blocked, runs end but there are always too few draws" {
+  lid = Baffle { from: vec2(-0.45, -0.85), to: vec2(0.45, -0.85) }
+  experiment = after_runs(Setup { mixing_tenths: 5, baffles: [lid] }, 300)
+  expect experiment.empty_runs == 300
+  expect experiment.trial.verdict() == :too_few_draws
+}
+
+test "what's counted is what the machines drew" {
+  var experiment = after_runs(Setup { mixing_tenths: 20 }, 0), winners = List<Number>()
+  while experiment.runs < 100 {
+    experiment.step()
+    if experiment.runs > winners.size {
+      winners.push(experiment.hall.machines[winners.size].winner else panic("no draw"))
+    }
+  }
+
+  while experiment.trial.tally.draws < 100 { experiment.step() }
+  for number in 1..=numbers.ball_count {
+    expect experiment.trial.tally.wins(number) == winners.count(winner => winner == number)
+  }
+}
