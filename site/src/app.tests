@@ -1,0 +1,48 @@
+import test_tabs { css, open_tab, wait }
+import ./looking {
+  color_in_large_machine, color_in_window, draw_after, hue_of, open_page, racked_hue,
+}
+
+with test_tabs
+
+test "a browser with no GPU is told so" {
+  expect open_tab("/").is_visible("This page needs WebGPU.")
+}
+
+test "the large machine starts racked, between its tube and its blower" {
+  set_time_limit(2m)
+  tab = open_page()
+  draw_after(tab, 300ms)
+  expect racked_hue(tab, 0, 0) == :violet and racked_hue(tab, 4, 0) == :blue
+  expect racked_hue(tab, 4, 1) == :green and racked_hue(tab, 2, 2) == :yellow
+  expect racked_hue(tab, 0, 3) == :red and racked_hue(tab, 4, 3) == :pink
+  expect hue_of(color_in_large_machine(tab, 0.0, -0.5)) == :dark
+  expect hue_of(color_in_large_machine(tab, -0.72, -0.72)) == :yellow
+  expect hue_of(color_in_large_machine(tab, 0.144, -1.2)) == :blue
+  expect hue_of(color_in_large_machine(tab, 0.15, 1.22)) == :yellow
+}
+
+test "the balls tumble, and then one sits in the cup while the rest lie still" {
+  set_time_limit(2m)
+  tab = open_page()
+  draw_after(tab, 3s)
+  expect hue_of(color_in_large_machine(tab, 0.08, -1.26)) == :dark
+  expect List
+    .filled_by(
+      40,
+      k => color_in_large_machine(tab, F64(k % 10) * 0.14 - 0.63, F64(k / 10) * -0.16 - 0.15),
+    )
+    .any(color => hue_of(color) != :dark)
+
+  draw_after(tab, 6500ms)
+  expect hue_of(color_in_large_machine(tab, 0.06, -1.2)) != :dark
+  expect hue_of(color_in_large_machine(tab, 0.0, -0.4)) == :dark
+}
+
+test "the picture comes back after the GPU is lost" {
+  set_time_limit(2m)
+  tab = open_page()
+  tab.lose_gpu()
+  draw_after(tab, 9s)
+  expect hue_of(color_in_large_machine(tab, -0.72, -0.72)) == :yellow
+}

@@ -1,0 +1,59 @@
+// Helpers for the tests that open the page and look at its picture.
+import test_tabs { BrowserTab, TestColor, css, open_blank_tab, wait }
+
+// The GPU is drawn in software, so drawing is left off until a test wants to look.
+pub fn open_page() -> BrowserTab {
+  tab = open_blank_tab()
+  tab.add_gpu()
+  tab.resize(1280, 800)
+  tab.set_frame_rate(10)
+  tab.visit("/")
+  tab.set_gpu_drawing(false)
+  tab
+}
+
+// Lets the time pass, and draws the last of its frames.
+pub fn draw_after(tab: BrowserTab, time: Duration) {
+  tab.set_gpu_drawing(false)
+  wait(time - 200ms)
+  tab.set_gpu_drawing(true)
+  wait(200ms)
+}
+
+// x and y are pixels from the window's top left corner.
+pub fn color_in_window(tab: BrowserTab, x: F64, y: F64) -> TestColor {
+  canvas = tab.bounding_box(css("canvas"))
+  tab.color_at(css("canvas"), x - canvas.x, y - canvas.y)
+}
+
+// Turns a point of the large machine, in radii from its center, into one of the window.
+pub fn in_large_machine(tab: BrowserTab, x: F64, y: F64) -> (F64, F64) {
+  hall = tab.bounding_box(css("#hall"))
+  radius = hall.height / 2.9
+  (hall.x + hall.width / 2.0 + x * radius, hall.y + hall.height / 2.0 + y * radius)
+}
+
+pub fn color_in_large_machine(tab: BrowserTab, x: F64, y: F64) -> TestColor {
+  (window_x, window_y) = in_large_machine(tab, x, y)
+  color_in_window(tab, window_x, window_y)
+}
+
+pub type Hue = dark | gray | red | yellow | green | blue | violet | pink
+
+pub fn hue_of(color: TestColor) -> Hue {
+  (most, least) = (max(color.r, max(color.g, color.b)), min(color.r, min(color.g, color.b)))
+  if most < 100 { return :dark }
+  if most - least < most / 4 { return :gray }
+  if most == color.b {
+    return if color.r > color.g { :violet } else { :blue }
+  }
+
+  if color.r < color.g * 4 / 5 { return :green }
+  if color.b > color.g { return :pink }
+  if color.g > color.r * 3 / 5 { :yellow } else { :red }
+}
+
+// The hue of the ball in a place of the large machine's rack. It's read beside the ball's label.
+pub fn racked_hue(tab: BrowserTab, column: Int, row: Int) -> Hue {
+  hue_of(color_in_large_machine(tab, F64(column - 2) * 0.22 + 0.08, 0.765 - F64(row) * 0.22))
+}

@@ -1,0 +1,64 @@
+// Runs the experiment in time with the screen, and draws it on each frame.
+import browser
+import gpu
+import graphics
+import page
+import shading { vec2 }
+import ./ball { ticks_per_second }
+import ./experiment { Experiment }
+import ./layout { Area }
+import ./scene { Scene, Stage }
+import ./setup { Setup }
+
+// This is none until the browser has answered.
+pub var has_gpu: Bool? = none
+
+// A browser may take its GPU away, as after a long sleep, and then have none for a while.
+task find_gpu {
+  loop {
+    @has_gpu = await gpu.start()
+    if @has_gpu == true {
+      await gpu.lost()
+      @has_gpu = none
+    }
+
+    await sleep(2s)
+  }
+}
+
+// The experiment is kept on the CPU, so it only pauses while there's no GPU.
+pub fn play(canvas: HTMLCanvasElement) {
+  var experiment = Experiment(Setup {}, Random.below(1 << 48))
+  var scene = Scene(measure_stage())
+  var last_frame = await Window.next_frame(), ticks_due = 0.5
+  loop {
+    now = await Window.next_frame()
+
+    // A hidden tab gets no frames, so the gap is limited.
+    seconds = min((now - last_frame) / 1000.0, 0.25)
+    last_frame = now
+    if @has_gpu != true { continue }
+
+    ticks_due += seconds * F64(ticks_per_second)
+    while ticks_due >= 1.0 {
+      experiment.step()
+      ticks_due -= 1.0
+    }
+
+    graphics.resize_to_display(canvas)
+    scene.resize(measure_stage())
+    scene.draw(canvas, experiment)
+  }
+}
+
+// The style sheet lays out the page, and the picture goes wherever that has left room for it.
+fn measure_stage() -> Stage {
+  canvas = area_of("canvas")
+  hall = area_of("#hall")
+  Stage { size: canvas.size, hall: Area { ..hall, top_left: hall.top_left - canvas.top_left } }
+}
+
+fn area_of(selector: Str) -> Area {
+  box = page.rect(selector) else panic("the page has no {selector}")
+  Area { top_left: vec2(F32(box.x), F32(box.y)), size: vec2(F32(box.width), F32(box.height)) }
+}
