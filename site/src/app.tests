@@ -46,3 +46,33 @@ test "the picture comes back after the GPU is lost" {
   draw_after(tab, 9s)
   expect hue_of(color_in_large_machine(tab, -0.72, -0.72)) == :yellow
 }
+
+test "each ball has its own number on a white label" {
+  set_time_limit(2m)
+  tab = open_page()
+  draw_after(tab, 300ms)
+
+  // The middle of ball 1 is on its stroke, and that of ball 11 is between its two.
+  expect hue_of(color_in_large_machine(tab, -0.44, 0.765)) == :dark
+  expect hue_of(color_in_large_machine(tab, -0.44, 0.325 - 0.008)) == :gray
+  expect hue_of(color_in_large_machine(tab, -0.44 + 0.045, 0.765)) == :gray
+}
+
+test "the small copies are drawn with their balls" {
+  set_time_limit(2m)
+  tab = open_page()
+  draw_after(tab, 300ms)
+  seat = looking.seat_of(tab, each(1, 240))
+  expect hue_of(looking.color_in_seat(tab, seat, 0.44, 0.105)) == :pink
+  expect hue_of(looking.color_in_seat(tab, seat, -0.44, 0.765)) == :violet
+  expect hue_of(looking.color_in_seat(tab, seat, 0.0, -0.5)) == :dark
+}
+
+test "wisps of air run along the wall once the blower starts" {
+  set_time_limit(2m)
+  tab = open_page()
+  draw_after(tab, 300ms)
+  still = looking.blue_along_wall(tab)
+  draw_after(tab, 400ms)
+  expect looking.blue_along_wall(tab) > still + 60
+}

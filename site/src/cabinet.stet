@@ -1,5 +1,6 @@
 // Draws a machine apart from its balls. The large one and the copies have the same shaders, which
 // work in the chamber's own units and keep thin lines a pixel wide.
+import gpu
 import shading {
   Quad, Rgb, Rgba, Vec2, abs, exp, saturate, sin, smoothstep, transparent, vec2, white,
 }
@@ -12,13 +13,18 @@ const tube_half_width = F32(chamber.tube_half_width)
 const cup_distance = F32(chamber.cup_distance)
 
 // Where the parts are, which is the same for every machine.
-pub data Fittings { tube_axis: Vec2, nozzle: Vec2, heading: Vec2 }
+pub data Fittings { tube_axis: Vec2, nozzle: Vec2, heading: Vec2, baffles: gpu.Buffer<Bar> }
+pub data Bar { from: Vec2, to: Vec2 }
 
 pub fn Fittings.of(setup: Setup) -> Fittings {
   Fittings {
     tube_axis: setup.tube.axis.to_f32(),
     nozzle: setup.blower.nozzle().to_f32(),
     heading: setup.blower.heading().to_f32(),
+    baffles: gpu.Buffer.of(setup.baffles.map(baffle => Bar {
+      from: baffle.from.to_f32(),
+      to: baffle.to.to_f32(),
+    })),
   }
 }
 
@@ -36,10 +42,10 @@ pub fn Cabinet.color_at(self, point: Vec2, pixel_size: F32, fittings: Fittings) 
 
   var color = @paint_blower(transparent, in_blower, pixel)
   color = @paint_globe(color, at, pixel)
+  for bar in fittings.baffles.items() { color = paint_baffle(color, bar, at, pixel) }
   color = @paint_tube(color, in_tube, pixel)
-  color
-    + (@glow * (exp((in_tube - vec2(cup_distance, 0)).length() * -9) * 1.6)).with_alpha(0)
-      * smoothstep(1.6, 1.4, at.length())
+  halo = exp((in_tube - vec2(cup_distance, 0)).length() * -9) * smoothstep(1.6, 1.4, at.length())
+  color + (@glow * (halo * 1.6)).with_alpha(0)
 }
 
 fn Cabinet.paint_globe(self, below: Rgba, at: Vec2, pixel: F32) -> Rgba {
@@ -58,6 +64,16 @@ fn Cabinet.paint_globe(self, below: Rgba, at: Vec2, pixel: F32) -> Rgba {
     saturate((@glow.r + @glow.g + @glow.b) * 0.5) * 0.7,
   )
   over(globe, rim, coverage((abs(across) - 1) * half_width, pixel))
+}
+
+fn paint_baffle(below: Rgba, bar: Bar, at: Vec2, pixel: F32) -> Rgba {
+  radius = max(F32(chamber.baffle_radius), pixel * 0.5)
+  distance = paint.distance_to_line(at, bar.from, bar.to)
+  over(
+    below,
+    steel * (1 - 0.6 * saturate(distance / radius).powi(2)),
+    coverage(distance - radius, pixel),
+  )
 }
 
 // Here x runs out along the tube from the chamber's center.

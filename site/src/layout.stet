@@ -1,6 +1,7 @@
 // Where each machine stands on the canvas, in CSS pixels.
 import math { pi }
 import shading { Vec2, cos, sin, vec2 }
+import ./chamber { Point }
 import ./hall { machine_count }
 
 pub data Area { top_left: Vec2, size: Vec2 }
@@ -9,6 +10,9 @@ pub fn Area.center(self) -> Vec2 { @top_left + @size / 2 }
 
 // `radius` is that of the machine's chamber.
 pub data Seat { center: Vec2, radius: F32 }
+
+// Where a point of the chamber is on the canvas.
+pub fn Seat.point(self, at: Point) -> Vec2 { @center + at.to_f32() * @radius }
 
 // A machine's tube reaches this many radii from its center.
 pub const machine_reach: F32 = 1.43

@@ -1,5 +1,7 @@
 // Helpers for the tests that open the page and look at its picture.
+import shading { vec2 }
 import test_tabs { BrowserTab, TestColor, css, open_blank_tab, wait }
+import ./layout { Area, Seat }
 
 // The GPU is drawn in software, so drawing is left off until a test wants to look.
 pub fn open_page() -> BrowserTab {
@@ -56,4 +58,26 @@ pub fn hue_of(color: TestColor) -> Hue {
 // The hue of the ball in a place of the large machine's rack. It's read beside the ball's label.
 pub fn racked_hue(tab: BrowserTab, column: Int, row: Int) -> Hue {
   hue_of(color_in_large_machine(tab, F64(column - 2) * 0.22 + 0.08, 0.765 - F64(row) * 0.22))
+}
+
+// How much blue there is just inside the top of the large machine's wall.
+pub fn blue_along_wall(tab: BrowserTab) -> Int {
+  angles = List.filled_by(10, k => 0.2 + F64(k) * 0.03)
+  angles.sum(angle => color_in_large_machine(tab, angle.sin() * 0.95, angle.cos() * -0.95).b)
+}
+
+// A machine's seat, in the window's pixels.
+pub fn seat_of(tab: BrowserTab, id: Int) -> Seat {
+  hall = tab.bounding_box(css("#hall"))
+  area = Area {
+    top_left: vec2(F32(hall.x), F32(hall.y)),
+    size: vec2(F32(hall.width), F32(hall.height)),
+  }
+
+  layout.seats_in(area)[id]
+}
+
+pub fn color_in_seat(tab: BrowserTab, seat: Seat, x: F32, y: F32) -> TestColor {
+  at = seat.center + vec2(x, y) * seat.radius
+  color_in_window(tab, F64(at.x), F64(at.y))
 }

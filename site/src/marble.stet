@@ -1,21 +1,72 @@
-// Draws a ball.
-import shading { Quad, Rgb, Rgba, Vec2, saturate, sqrt, vec3, white }
-import ./paint { coverage }
+// Draws balls. The thousands in the small machines are plain dots, and the rest have labels.
+import gpu
+import graphics { RenderPass, Texture }
+import shading { Quad, Rgb, Vec2, direction, saturate, sqrt, vec3, white }
+import ./loading { Place }
+import ./numbers { Number, ball_count }
+import ./numerals
+import ./paint { coverage, ink }
+import ./setup { Setup }
 
-// A ball as it's shown, in CSS pixels.
-pub data Marble { center: Vec2, radius: F32, color: Rgb }
+// How one number's ball looks.
+pub data Style { place: Place, color: Rgb, is_heavy: Bool }
 
-pub fn Marble.quad(self) -> Quad { Quad.square(@center, @radius + 1) }
+// A ball as it's shown, in CSS pixels. `turn` is how far its label has rolled, in radians.
+pub data Marble { center: Vec2, radius: F32, number: Number, turn: F32 = 0 }
 
-pub fn Marble.color_at(self, point: Vec2, pixel_size: F32) -> Rgba {
-  (at, pixel) = ((point - @center) / @radius, pixel_size / @radius)
-  lit(@color, at, pixel).with_alpha(coverage(at.length() - 1, pixel))
+fn Marble.quad(self) -> Quad { Quad.square(@center, @radius + 1) }
+
+// What it takes to draw balls in one frame. Ball 1's style comes first.
+pub type Kit { styles: List<Style>, numerals: Texture, pub readonly pixel_size: F32 }
+
+pub fn Kit.new(setup: Setup, numerals: Texture, pixel_size: F32) -> Kit {
+  styles = List.filled_by(ball_count, index => {
+    place = setup.loading.place_of(index + 1)
+    Style { place, color: paint.color_of(place), is_heavy: setup.heavy.has(index + 1) }
+  })
+
+  Kit { styles, numerals, pixel_size }
 }
+
+pub fn Kit.style_of(self, number: Number) -> Style { @styles[number - 1] }
+
+pub fn Kit.draw_dots(self, edit pass: RenderPass, marbles: [Marble]) {
+  pass.draw_quads(
+    gpu.Buffer.of(marbles),
+    :alpha,
+    marble => marble.quad(),
+    (pixel, marble) => {
+      distance = (pixel.position_2d() - marble.center).length() - marble.radius
+      @style_of(marble.number).color.with_alpha(coverage(distance, @pixel_size))
+    },
+  )
+}
+
+// A heavy ball has a black label in place of a white one.
+pub fn Kit.draw_labeled(self, edit pass: RenderPass, marbles: [Marble]) {
+  pass.draw_quads(
+    gpu.Buffer.of(marbles),
+    :alpha,
+    marble => marble.quad(),
+    (pixel, marble) => {
+      style = @style_of(marble.number)
+      (at, size) =
+        ((pixel.position_2d() - marble.center) / marble.radius, @pixel_size / marble.radius)
+      on_label = at.rotate(direction(-marble.turn)) / label_radius
+      numeral = numerals.ink_at(@numerals, F32(marble.number), on_label, size / label_radius)
+      label = if style.is_heavy { ink.mix(white, numeral) } else { white.mix(ink, sqrt(numeral)) }
+      color = style.color.mix(label, coverage(at.length() - label_radius * 0.88, size))
+      lit(color, at, size).with_alpha(coverage(at.length() - 1, size))
+    },
+  )
+}
+
+const label_radius: F32 = 0.68
 
 // Shades a color as a glossy sphere of radius 1. A tiny one stays flat, which keeps it bright.
 pub fn lit(color: Rgb, at: Vec2, pixel: F32) -> Rgb {
   normal = vec3(at.x, at.y, sqrt(max(1 - at.length_squared(), 0)))
   diffuse = 0.3 + 0.8 * saturate(normal.dot(vec3(-0.35, -0.5, 0.79)))
-  highlight = saturate(normal.dot(vec3(-0.42, -0.56, 0.714))).powi(70) * 0.55
+  highlight = saturate(normal.dot(vec3(-0.48, -0.6, 0.64))).powi(90) * 0.5
   (color * diffuse + white * highlight).mix(color, saturate(pixel * 1.5))
 }

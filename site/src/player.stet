@@ -29,7 +29,7 @@ task find_gpu {
 // The experiment is kept on the CPU, so it only pauses while there's no GPU.
 pub fn play(canvas: HTMLCanvasElement) {
   var experiment = Experiment(Setup {}, Random.below(1 << 48))
-  var scene = Scene(measure_stage())
+  var scene: Scene? = none
   var last_frame = await Window.next_frame(), ticks_due = 0.5
   loop {
     now = await Window.next_frame()
@@ -37,7 +37,10 @@ pub fn play(canvas: HTMLCanvasElement) {
     // A hidden tab gets no frames, so the gap is limited.
     seconds = min((now - last_frame) / 1000.0, 0.25)
     last_frame = now
-    if @has_gpu != true { continue }
+    if @has_gpu != true {
+      scene = none
+      continue
+    }
 
     ticks_due += seconds * F64(ticks_per_second)
     while ticks_due >= 1.0 {
@@ -46,8 +49,11 @@ pub fn play(canvas: HTMLCanvasElement) {
     }
 
     graphics.resize_to_display(canvas)
-    scene.resize(measure_stage())
-    scene.draw(canvas, experiment)
+    if scene is none { scene = Scene(measure_stage()) }
+    if edit scene is some(shown) {
+      shown.resize(measure_stage())
+      shown.draw(canvas, experiment)
+    }
   }
 }
 

@@ -1,0 +1,94 @@
+// Draws the hall: every machine's cabinet and balls, and the air in the large one.
+import gpu
+import graphics { RenderPass }
+import shading { black, smoothstep }
+import ./ball { Ball, tick_seconds }
+import ./cabinet { Cabinet, Fittings }
+import ./chamber { ball_radius }
+import ./hall { Hall, MachineId, machine_count }
+import ./layout { Seat }
+import ./marble { Kit, Marble }
+import ./numbers { ball_count }
+import ./streak { Streak }
+import ./wisps
+
+pub fn draw(edit pass: RenderPass, hall: Hall, seats: [Seat], kit: Kit) {
+  fittings = Fittings.of(hall.rig.setup)
+  cabinets = List.filled_by(machine_count, id => cabinet_of(hall, id, seats[id], kit))
+  var dots = List<Marble>(), labeled = List<Marble>()
+  for id, seat in seats {
+    edit marbles = if id == 0 { labeled } else { dots }
+    reloading = F32(hall.reloading(id))
+    for ball in hall.machines[id].balls { marbles.push(marble_of(ball, seat, reloading, kit)) }
+  }
+
+  pass.draw_quads(
+    gpu.Buffer.of(cabinets),
+    :premultiplied,
+    cabinet => cabinet.quad(),
+    (pixel, cabinet) => cabinet.color_at(pixel.position_2d(), kit.pixel_size, fittings),
+  )
+  streak.draw(edit pass, streaks_in(hall, 0, seats[0], kit))
+  kit.draw_dots(edit pass, dots)
+  kit.draw_labeled(edit pass, labeled)
+  pass.draw_quads(
+    gpu.Buffer.of([cabinets[0]]),
+    :add,
+    cabinet => cabinet.quad(),
+    (pixel, cabinet) => cabinet.shine_at(pixel.position_2d()),
+  )
+}
+
+fn cabinet_of(hall: Hall, id: MachineId, seat: Seat, kit: Kit) -> Cabinet {
+  machine = hall.machines[id]
+  is_blowing = machine.is_blowing(hall.rig)
+  winner_color = machine.winner.map(number => kit.style_of(number).color) else black
+  Cabinet {
+    seat,
+    blowing: if is_blowing { 1 } else { 0 },
+    open: if machine.is_gate_open(hall.rig) { 1 } else { 0 },
+    glow: winner_color * smoothstep(0.4, 0, F32(hall.reloading(id))),
+    fan_turn: if is_blowing { F32(machine.tick) * 0.6 } else { 0 },
+  }
+}
+
+fn marble_of(ball: Ball, seat: Seat, reloading: F32, kit: Kit) -> Marble {
+  // The balls glide back to the rack one after another, in the order of loading.
+  place = kit.style_of(ball.number).place
+  home = chamber.rack_spot(place).to_f32()
+  delay = F32(place) / F32(ball_count) * 0.55
+  at = ball.at.to_f32().mix(home, smoothstep(0, 0.4, reloading - delay))
+
+  // Spin isn't simulated. A label rolls as its ball moves across, and is upright in the cup.
+  turn = (at.x - home.x) * 5 * smoothstep(1.2, 0.9, at.length())
+  Marble {
+    center: seat.center + at * seat.radius,
+    radius: seat.radius * F32(ball_radius),
+    number: ball.number,
+    turn,
+  }
+}
+
+fn streaks_in(hall: Hall, id: MachineId, seat: Seat, kit: Kit) -> List<Streak> {
+  machine = hall.machines[id]
+  if not machine.is_blowing(hall.rig) { return [] }
+
+  seconds = F64(machine.tick) * tick_seconds
+  var streaks = wisps.from_blower(hall.rig.air, seat, seconds)
+  if machine.is_gate_open(hall.rig) {
+    streaks.append(wisps.into_tube(hall.rig.setup.tube, seat, seconds))
+  }
+
+  streaks + machine.balls.map(ball => trail_of(ball, seat, kit))
+}
+
+fn trail_of(ball: Ball, seat: Seat, kit: Kit) -> Streak {
+  // A ball that has just bounced off the wall mustn't seem to have come through it.
+  tail = ball.at - ball.velocity * 0.08
+  Streak {
+    tail: seat.point(tail / max(tail.length() / 0.93, 1.0)),
+    head: seat.point(ball.at),
+    radius: seat.radius * F32(ball_radius),
+    color: kit.style_of(ball.number).color * 0.3,
+  }
+}
