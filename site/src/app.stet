@@ -1,5 +1,8 @@
 // The page. The GPU draws on one canvas that lies behind the stage, and the words go over it.
 import browser
+import widgets/tooltips
+import ./chart_panel { ChartPanel }
+import ./loading { Loading }
 import ./player
 
 view Page() {
@@ -13,6 +16,8 @@ view Page() {
       <div id="hall">
         if player.has_gpu == false { <p class="alert warning">"This page needs WebGPU."</p> }
       </div>
+      <ChartPanel tally={player.trial.tally} loaded={Loading.in_order()}/>
     </div>
+    <tooltips.Tooltips/>
   </main>
 }

@@ -76,3 +76,25 @@ test "wisps of air run along the wall once the blower starts" {
   draw_after(tab, 400ms)
   expect looking.blue_along_wall(tab) > still + 60
 }
+
+test "the first round's draws fly to the chart, and pile up in their own colors" {
+  set_time_limit(2m)
+  tab = open_page()
+  draw_after(tab, 9s)
+  expect not looking.is_anything_in_columns(tab)
+
+  // The first draws are about to land, and haven't been counted yet.
+  draw_after(tab, 1800ms)
+  expect tab.is_visible("0 draws") and looking.is_anything_in_columns(tab)
+
+  draw_after(tab, 5s)
+  wins = looking.wins_by_column(tab)
+  expect tab.is_visible("241 draws") and wins.sum() == 241
+  expect tab.texts(css(".shares b"))[0] == "{(F64(wins[..5].sum()) / 2.41).to_fixed(0)}%"
+  expect looking.hue_in_column(tab, 0, 40.0, offset: -0.25) == :violet
+  expect looking.hue_in_column(tab, 19, 40.0, offset: -0.25) == :pink
+
+  most = wins.find(wins.max() else 0) else panic("there are no columns")
+  least = wins.find(wins.min() else 0) else panic("there are no columns")
+  expect looking.pile_height(tab, most) > looking.pile_height(tab, least) * 1.5
+}

@@ -1,6 +1,7 @@
 // Draws a machine apart from its balls. The large one and the copies have the same shaders, which
 // work in the chamber's own units and keep thin lines a pixel wide.
 import gpu
+import graphics { RenderPass }
 import shading {
   Quad, Rgb, Rgba, Vec2, abs, exp, saturate, sin, smoothstep, transparent, vec2, white,
 }
@@ -13,10 +14,10 @@ const tube_half_width = F32(chamber.tube_half_width)
 const cup_distance = F32(chamber.cup_distance)
 
 // Where the parts are, which is the same for every machine.
-pub data Fittings { tube_axis: Vec2, nozzle: Vec2, heading: Vec2, baffles: gpu.Buffer<Bar> }
-pub data Bar { from: Vec2, to: Vec2 }
+data Fittings { tube_axis: Vec2, nozzle: Vec2, heading: Vec2, baffles: gpu.Buffer<Bar> }
+data Bar { from: Vec2, to: Vec2 }
 
-pub fn Fittings.of(setup: Setup) -> Fittings {
+fn Fittings.of(setup: Setup) -> Fittings {
   Fittings {
     tube_axis: setup.tube.axis.to_f32(),
     nozzle: setup.blower.nozzle().to_f32(),
@@ -31,10 +32,18 @@ pub fn Fittings.of(setup: Setup) -> Fittings {
 // `blowing` and `open` are 0 or 1. `glow` is the winner's color, and is black until there is one.
 pub data Cabinet { seat: Seat, blowing: F32, open: F32, glow: Rgb, fan_turn: F32 }
 
-pub fn Cabinet.quad(self) -> Quad { Quad.square(@seat.center, @seat.radius * 1.6) }
+pub fn draw(edit pass: RenderPass, cabinets: [Cabinet], setup: Setup, pixel_size: F32) {
+  fittings = Fittings.of(setup)
+  pass.draw_quads(
+    gpu.Buffer.of(cabinets),
+    :premultiplied,
+    cabinet => Quad.square(cabinet.seat.center, cabinet.seat.radius * 1.6),
+    (pixel, cabinet) => cabinet.color_at(pixel.position_2d(), pixel_size, fittings),
+  )
+}
 
 // `point` and `pixel_size` are in CSS pixels.
-pub fn Cabinet.color_at(self, point: Vec2, pixel_size: F32, fittings: Fittings) -> Rgba {
+fn Cabinet.color_at(self, point: Vec2, pixel_size: F32, fittings: Fittings) -> Rgba {
   (at, pixel) = ((point - @seat.center) / @seat.radius, pixel_size / @seat.radius)
   in_tube = vec2(fittings.tube_axis.dot(at), fittings.tube_axis.cross(at))
   from_nozzle = at - fittings.nozzle
@@ -113,8 +122,16 @@ fn Cabinet.paint_blower(self, below: Rgba, at: Vec2, pixel: F32) -> Rgba {
 }
 
 // The reflections on the glass, which are added over the balls.
-pub fn Cabinet.shine_at(self, point: Vec2) -> Rgba {
-  at = (point - @seat.center) / @seat.radius
+pub fn draw_shine(edit pass: RenderPass, seat: Seat) {
+  pass.draw_quads(
+    gpu.Buffer.of([seat]),
+    :add,
+    globe => Quad.square(globe.center, globe.radius),
+    (pixel, _) => shine_at(pixel.uv * 2 - 1),
+  )
+}
+
+fn shine_at(at: Vec2) -> Rgba {
   (distance, facing) = (at.length(), at.normalize_or_zero().dot(vec2(-0.64, -0.77)))
   window = smoothstep(0.045, 0.02, abs(distance - 0.88)) * smoothstep(0.88, 0.99, facing)
   bounce = smoothstep(0.025, 0, abs(distance - 0.94)) * smoothstep(-0.8, -1, facing)

@@ -81,3 +81,38 @@ pub fn color_in_seat(tab: BrowserTab, seat: Seat, x: F32, y: F32) -> TestColor {
   at = seat.center + vec2(x, y) * seat.radius
   color_in_window(tab, F64(at.x), F64(at.y))
 }
+
+// The wins that the page gives in words for each column of the chart, from left to right.
+pub fn wins_by_column(tab: BrowserTab) -> List<Int> {
+  List.filled_by(20, column => {
+    words = tab.name_of(css("#chart > :nth-child({column + 1})"))
+    words.words().list()[5].to_int() else panic("there's no count in {words}")
+  })
+}
+
+// `height` is in pixels above the bottom of the chart, and `offset` is in columns to the right.
+pub fn hue_in_column(tab: BrowserTab, column: Int, height: F64, offset: F64 = 0.0) -> Hue {
+  chart = tab.bounding_box(css("#chart"))
+  x = chart.x + (F64(column) + 0.5 + offset) * chart.width / 20.0
+  hue_of(color_in_window(tab, x, chart.y + chart.height - height))
+}
+
+// How many pixels above the chart's floor the top of a pile is, to the nearest few.
+pub fn pile_height(tab: BrowserTab, column: Int) -> F64 {
+  var height = tab.bounding_box(css("#chart")).height - 2.0
+  while height > 34.0 and hue_in_column(tab, column, height, offset: -0.3) is :dark | :gray {
+    height -= 5.0
+  }
+
+  height - 34.0
+}
+
+pub fn is_anything_in_columns(tab: BrowserTab) -> Bool {
+  for height in 45..125 by 16 {
+    for column in 0..20 {
+      if hue_in_column(tab, column, F64(height)) != :dark { return true }
+    }
+  }
+
+  false
+}

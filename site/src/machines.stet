@@ -1,9 +1,8 @@
 // Draws the hall: every machine's cabinet and balls, and the air in the large one.
-import gpu
 import graphics { RenderPass }
 import shading { black, smoothstep }
 import ./ball { Ball, tick_seconds }
-import ./cabinet { Cabinet, Fittings }
+import ./cabinet { Cabinet }
 import ./chamber { ball_radius }
 import ./hall { Hall, MachineId, machine_count }
 import ./layout { Seat }
@@ -12,31 +11,22 @@ import ./numbers { ball_count }
 import ./streak { Streak }
 import ./wisps
 
-pub fn draw(edit pass: RenderPass, hall: Hall, seats: [Seat], kit: Kit) {
-  fittings = Fittings.of(hall.rig.setup)
-  cabinets = List.filled_by(machine_count, id => cabinet_of(hall, id, seats[id], kit))
-  var dots = List<Marble>(), labeled = List<Marble>()
-  for id, seat in seats {
-    edit marbles = if id == 0 { labeled } else { dots }
-    reloading = F32(hall.reloading(id))
-    for ball in hall.machines[id].balls { marbles.push(marble_of(ball, seat, reloading, kit)) }
+pub fn draw_copies(edit pass: RenderPass, hall: Hall, seats: [Seat], kit: Kit) {
+  var cabinets = List<Cabinet>(), marbles = List<Marble>()
+  for id in 1..machine_count {
+    cabinets.push(cabinet_of(hall, id, seats[id], kit))
+    marbles.append(marbles_in(hall, id, seats[id], kit))
   }
 
-  pass.draw_quads(
-    gpu.Buffer.of(cabinets),
-    :premultiplied,
-    cabinet => cabinet.quad(),
-    (pixel, cabinet) => cabinet.color_at(pixel.position_2d(), kit.pixel_size, fittings),
-  )
-  streak.draw(edit pass, streaks_in(hall, 0, seats[0], kit))
-  kit.draw_dots(edit pass, dots)
-  kit.draw_labeled(edit pass, labeled)
-  pass.draw_quads(
-    gpu.Buffer.of([cabinets[0]]),
-    :add,
-    cabinet => cabinet.quad(),
-    (pixel, cabinet) => cabinet.shine_at(pixel.position_2d()),
-  )
+  cabinet.draw(edit pass, cabinets, hall.rig.setup, kit.pixel_size)
+  kit.draw_dots(edit pass, marbles)
+}
+
+pub fn draw_large(edit pass: RenderPass, hall: Hall, id: MachineId, seat: Seat, kit: Kit) {
+  cabinet.draw(edit pass, [cabinet_of(hall, id, seat, kit)], hall.rig.setup, kit.pixel_size)
+  streak.draw(edit pass, streaks_in(hall, id, seat, kit))
+  kit.draw_labeled(edit pass, marbles_in(hall, id, seat, kit))
+  cabinet.draw_shine(edit pass, seat)
 }
 
 fn cabinet_of(hall: Hall, id: MachineId, seat: Seat, kit: Kit) -> Cabinet {
@@ -50,6 +40,11 @@ fn cabinet_of(hall: Hall, id: MachineId, seat: Seat, kit: Kit) -> Cabinet {
     glow: winner_color * smoothstep(0.4, 0, F32(hall.reloading(id))),
     fan_turn: if is_blowing { F32(machine.tick) * 0.6 } else { 0 },
   }
+}
+
+fn marbles_in(hall: Hall, id: MachineId, seat: Seat, kit: Kit) -> List<Marble> {
+  reloading = F32(hall.reloading(id))
+  hall.machines[id].balls.map(ball => marble_of(ball, seat, reloading, kit))
 }
 
 fn marble_of(ball: Ball, seat: Seat, reloading: F32, kit: Kit) -> Marble {

@@ -6,12 +6,17 @@ import page
 import shading { vec2 }
 import ./ball { ticks_per_second }
 import ./experiment { Experiment }
+import ./lab
 import ./layout { Area }
 import ./scene { Scene, Stage }
 import ./setup { Setup }
+import ./trial { Trial }
 
 // This is none until the browser has answered.
 pub var has_gpu: Bool? = none
+
+// This follows the running experiment, for the views to read.
+pub var trial = Trial()
 
 // A browser may take its GPU away, as after a long sleep, and then have none for a while.
 task find_gpu {
@@ -48,23 +53,28 @@ pub fn play(canvas: HTMLCanvasElement) {
       ticks_due -= 1.0
     }
 
+    if @trial.tally.draws != experiment.trial.tally.draws { @trial = experiment.trial }
     graphics.resize_to_display(canvas)
     if scene is none { scene = Scene(measure_stage()) }
     if edit scene is some(shown) {
       shown.resize(measure_stage())
-      shown.draw(canvas, experiment)
+      shown.fit_chart(experiment.trial.tally, F32(seconds))
+      shown.draw(canvas, experiment, lab.chart_order)
     }
   }
 }
 
 // The style sheet lays out the page, and the picture goes wherever that has left room for it.
 fn measure_stage() -> Stage {
-  canvas = area_of("canvas")
-  hall = area_of("#hall")
-  Stage { size: canvas.size, hall: Area { ..hall, top_left: hall.top_left - canvas.top_left } }
+  Stage { size: area_of("canvas").size, hall: area_of("#hall"), chart: area_of("#chart") }
 }
 
+// Where an element is, from the canvas's top left corner.
 fn area_of(selector: Str) -> Area {
+  canvas = page.rect("canvas") else panic("the page has no canvas")
   box = page.rect(selector) else panic("the page has no {selector}")
-  Area { top_left: vec2(F32(box.x), F32(box.y)), size: vec2(F32(box.width), F32(box.height)) }
+  Area {
+    top_left: vec2(F32(box.x - canvas.x), F32(box.y - canvas.y)),
+    size: vec2(F32(box.width), F32(box.height)),
+  }
 }

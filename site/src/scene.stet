@@ -1,19 +1,27 @@
 // Turns an experiment into a picture.
 import browser
 import graphics { Frame, RenderPass, Texture }
-import shading { Camera2d, Vec2, exp }
+import shading { Camera2d, Vec2, exp, mix }
+import ./chart { Chart, Order }
 import ./experiment { Experiment }
+import ./flights
 import ./layout { Area, Seat }
 import ./machines
 import ./marble { Kit }
 import ./numerals
 import ./paint
+import ./tally { Tally }
 
-// The canvas's size, and the part of it that the page has kept for the hall, in CSS pixels.
-pub data Stage { size: Vec2, hall: Area }
+// The canvas's size, and the parts of it that are kept for the hall and the chart, in CSS pixels.
+pub data Stage { size: Vec2, hall: Area, chart: Area }
 
 // A scene holds a texture, so it has to be made again if the GPU is lost.
-pub type Scene { stage: Stage, seats: List<Seat>, numerals: Texture }
+pub type Scene {
+  stage: Stage,
+  seats: List<Seat>,
+  numerals: Texture,
+  chart_capacity: F32 = chart.least_capacity,
+}
 
 pub fn Scene.new(stage: Stage) -> Scene {
   Scene { stage, seats: layout.seats_in(stage.hall), numerals: numerals.create_texture() }
@@ -23,13 +31,25 @@ pub fn Scene.resize(edit self, stage: Stage) {
   if stage != @stage { (@stage, @seats) = (stage, layout.seats_in(stage.hall)) }
 }
 
-pub fn Scene.draw(self, canvas: HTMLCanvasElement, experiment: Experiment) {
+// Eases the chart's scale toward one that suits the tally, without ever cutting a pile short.
+pub fn Scene.fit_chart(edit self, tally: Tally, seconds: F32) {
+  eased = mix(@chart_capacity, chart.capacity_for(tally), 1 - exp(-5 * seconds))
+  @chart_capacity = max(eased, F32(tally.counts.max() else 0))
+}
+
+pub fn Scene.draw(self, canvas: HTMLCanvasElement, experiment: Experiment, order: Order) {
   frame = Frame.new(canvas)
   kit = Kit(experiment.hall.rig.setup, @numerals, @stage.size.y / F32(frame.height))
+  piles = Chart { area: @stage.chart, capacity: @chart_capacity, order }
   frame.render_to_screen(paint.night, (edit pass) => {
     pass.camera = Camera2d { top_left: Vec2.zero(), size: @stage.size }
     draw_backdrop(edit pass, @seats[0])
-    machines.draw(edit pass, experiment.hall, @seats, kit)
+    machines.draw_copies(edit pass, experiment.hall, @seats, kit)
+    piles.draw(edit pass, experiment.trial.tally, kit)
+    flights.draw(edit pass, experiment, @seats, piles, kit)
+
+    // Draws pass behind the large machine, or they would look like extra balls in it.
+    machines.draw_large(edit pass, experiment.hall, 0, @seats[0], kit)
   })
 }
 

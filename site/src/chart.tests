@@ -1,0 +1,30 @@
+import ./tally { tally_of }
+
+test "the scale always has room for the tallest pile" (first: u8, second: u8, rest: u8) {
+  tally = tally_of(first, second, rest)
+  tallest = F32(max(first, max(second, rest)))
+  expect tallest < capacity_for(tally) < max(tallest * 1.8, 17)
+}
+
+test "a column holds exactly one bead for each win" {
+  (wins, capacity) = each((0, 16), (1, 16), (7, 16), (16, 16), (23, 64), (61, 64))
+
+  // A column of 40 by 160 has 2 beads to a row at a capacity of 16, and 4 at 64.
+  column = Column {
+    foot: vec2(20, 160),
+    size: vec2(40, 160),
+    wins: F32(wins),
+    capacity: F32(capacity),
+    color: white,
+  }
+
+  bead = if capacity == 16 { 20 } else { 10 }
+  var beads = 0
+  for x in bead / 2..40 by bead {
+    for y in bead / 2..160 by bead {
+      if column.color_at(vec2(F32(x), F32(y)), 1).a > 0.9 { beads += 1 }
+    }
+  }
+
+  expect beads == wins
+}

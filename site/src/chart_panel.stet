@@ -1,0 +1,58 @@
+// The words round the chart. The GPU draws the columns behind `#chart`.
+import ./chart { Order }
+import ./lab
+import ./loading { Loading, columns }
+import ./numbers { Number }
+import ./paint
+import ./tally { Tally }
+
+const row_names: [Str; _] = ["Bottom row", "Second", "Third", "Top row"]
+
+pub view ChartPanel(tally: Tally, loaded: Loading) {
+  live numbers = if lab.chart_order == :by_start { loaded.numbers } else { loaded.numbers.sorted() }
+
+  <section class="chart-panel" aria-label="Chart">
+    <header>
+      <h2>{tally.draws.with_noun("draw", "draws")}</h2>
+      <small class="muted">"The line is a fair share, and the band is the usual wobble."</small>
+      <div class="segmented" role="group" aria-label="Order of the chart">
+        <OrderButton order={:by_number} label="By number"/>
+        <OrderButton order={:by_start} label="By start"/>
+      </div>
+    </header>
+    <div id="chart">
+      for number in @numbers {
+        words = describe(number, tally, loaded)
+        <div role="img" aria-label={words} data-tip={words}></div>
+      }
+    </div>
+    <ul class="shares" aria-label="Share of wins by starting row">
+      for row, name in row_names key row {
+        <li>
+          for place in row * columns..(row + 1) * columns {
+            color = paint.color_of(place).to_srgb() * 100
+            <i style.background-color="rgb({color.r}% {color.g}% {color.b}%)"></i>
+          }
+          <span>"{name} " <b>{share_of_row(row, tally, loaded)}</b></span>
+        </li>
+      }
+    </ul>
+  </section>
+}
+
+view OrderButton(order: Order, label: Str) {
+  <button class="small" aria-pressed={lab.chart_order == order} on.click={lab.order_chart(order)}>
+    {label}
+  </button>
+}
+
+fn describe(number: Number, tally: Tally, loaded: Loading) -> Text {
+  wins = tally.wins(number).with_noun("win", "wins")
+  "Ball {number}, from row {loaded.place_of(number) / columns + 1}: {wins}"
+}
+
+fn share_of_row(row: Int, tally: Tally, loaded: Loading) -> Text {
+  if tally.draws == 0 { return "–" }
+  wins = loaded.numbers[row * columns..(row + 1) * columns].sum(number => tally.wins(number))
+  "{(100.0 * F64(wins) / F64(tally.draws)).to_fixed(0)}%"
+}
