@@ -5,7 +5,8 @@
 body { margin: 0; background: #080b18; }
 
 main { display: grid; height: 100dvh; }
-.stage { position: relative; display: grid; grid-template-rows: 1fr clamp(200px, 31%, 340px); min-width: 0; }
+.stage { position: relative; display: grid; grid-template: 1fr clamp(220px, 31%, 340px) / 1fr 320px; min-width: 0; }
 .stage > * { position: relative; }
 .stage > canvas { position: absolute; inset: 0; width: 100%; height: 100%; }
+#hall { grid-column: 1 / -1; }
 #hall > .alert { position: absolute; inset: 40% 20% auto; }

@@ -2,8 +2,10 @@
 import browser
 import widgets/tooltips
 import ./chart_panel { ChartPanel }
+import ./lab
 import ./loading { Loading }
 import ./player
+import ./verdict_panel { VerdictPanel }
 
 view Page() {
   <main class="dark">
@@ -16,7 +18,8 @@ view Page() {
       <div id="hall">
         if player.has_gpu == false { <p class="alert warning">"This page needs WebGPU."</p> }
       </div>
-      <ChartPanel tally={player.trial.tally} loaded={Loading.in_order()}/>
+      <ChartPanel tally={lab.tested.tally} loaded={Loading.in_order()}/>
+      <VerdictPanel tested={lab.tested} runs={lab.runs} empty_runs={lab.empty_runs}/>
     </div>
     <tooltips.Tooltips/>
   </main>

@@ -98,3 +98,25 @@ test "the first round's draws fly to the chart, and pile up in their own colors"
   least = wins.find(wins.min() else 0) else panic("there are no columns")
   expect looking.pile_height(tab, most) > looking.pile_height(tab, least) * 1.5
 }
+
+test "the page says there are too few draws until the first look" {
+  set_time_limit(2m)
+  tab = open_page()
+  wait(13s)
+  expect tab.texts(css(".verdict h2")) == ["Too few draws"]
+  expect tab.count(css(".ladder b")) == 0 and tab.texts(css(".next")) == ["200"]
+
+  wait(4s)
+  expect tab.texts(css(".verdict h2")) == ["No bias found yet"]
+  expect tab.count(css(".ladder b")) == 1 and tab.texts(css(".next")) == ["400"]
+  expect tab.texts(css(".ladder small"))
+    == ["200", "400", "700", "1k", "1.5k", "2k", "3k", "5k", "7k", "10k"]
+}
+
+test "a dialog explains the test" {
+  tab = open_tab("/")
+  tab.click("How the test works")
+  expect tab.has_text(css("dialog"), "only if chi-square is then over 38.6.")
+  tab.click("Close")
+  expect tab.count(css("dialog")) == 0
+}

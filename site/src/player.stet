@@ -10,13 +10,9 @@ import ./lab
 import ./layout { Area }
 import ./scene { Scene, Stage }
 import ./setup { Setup }
-import ./trial { Trial }
 
 // This is none until the browser has answered.
 pub var has_gpu: Bool? = none
-
-// This follows the running experiment, for the views to read.
-pub var trial = Trial()
 
 // A browser may take its GPU away, as after a long sleep, and then have none for a while.
 task find_gpu {
@@ -53,7 +49,7 @@ pub fn play(canvas: HTMLCanvasElement) {
       ticks_due -= 1.0
     }
 
-    if @trial.tally.draws != experiment.trial.tally.draws { @trial = experiment.trial }
+    lab.follow(experiment)
     graphics.resize_to_display(canvas)
     if scene is none { scene = Scene(measure_stage()) }
     if edit scene is some(shown) {

@@ -1,0 +1,43 @@
+// The test's verdict in words. None of them calls a machine fair, since no test can show that.
+import ./numbers { Number, ball_count }
+import ./tally { Tally }
+import ./trial { Trial, Verdict }
+
+pub fn headline(verdict: Verdict) -> Text {
+  match verdict {
+    :too_few_draws => "Too few draws"
+    :nothing_yet(_) => "No bias found yet"
+    :biased(draws) => "Bias found at {draws.with_commas()} draws"
+    :nothing_found(_) => "No bias found"
+  }
+}
+
+pub fn explanation(tested: Trial) -> Text {
+  look = tested.looks.last()
+    else return "The first look comes at {trial.plan[0]} draws. Until then, the test says nothing either way."
+  edge = "{trial.smallest_visible_edge(look.draws).to_fixed(1)} times its share"
+  match tested.verdict() {
+    :biased(_) => evidence(look)
+    :nothing_found(_) => "All ten looks passed. That isn't proof, since a ball that wins less than {edge} could be missed."
+    else => "The look at {look.draws.with_commas()} draws passed. That's too few to count on catching a ball that wins less than {edge}."
+  }
+}
+
+pub fn limit() -> Text { (F64(tally.limit_in_thousandths) / 1000.0).to_fixed(1) }
+
+fn evidence(look: Tally) -> Text {
+  number = furthest_from_share(look)
+  "Chi-square reached {look.chi_square().to_fixed(1)}, past the limit. Ball {number} was furthest out, with "
+    + "{look.wins(number).with_noun("win", "wins")} where {look.draws / ball_count} would be fair."
+}
+
+fn furthest_from_share(look: Tally) -> Number {
+  var furthest: Number = 1
+  for number in 2..=ball_count {
+    if gap(look, number) > gap(look, furthest) { furthest = number }
+  }
+
+  furthest
+}
+
+fn gap(look: Tally, number: Number) -> Int { (ball_count * look.wins(number) - look.draws).abs() }
