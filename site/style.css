@@ -4,7 +4,7 @@
 :root { --font-size: 14px; --font-heading: "Iowan Old Style", Palatino, Georgia, serif; }
 body { margin: 0; background: #080b18; }
 
-main { display: grid; height: 100dvh; }
+main { display: grid; grid-template-columns: 272px 1fr; height: 100dvh; }
 .stage { position: relative; display: grid; grid-template: 1fr clamp(220px, 31%, 340px) / 1fr 320px; min-width: 0; }
 .stage > * { position: relative; }
 .stage > canvas { position: absolute; inset: 0; width: 100%; height: 100%; }

@@ -2,13 +2,14 @@
 import browser
 import widgets/tooltips
 import ./chart_panel { ChartPanel }
+import ./controls { Controls }
 import ./lab
-import ./loading { Loading }
 import ./player
 import ./verdict_panel { VerdictPanel }
 
 view Page() {
   <main class="dark">
+    <Controls/>
     <div class="stage">
       <canvas
         role="img"
@@ -18,7 +19,7 @@ view Page() {
       <div id="hall">
         if player.has_gpu == false { <p class="alert warning">"This page needs WebGPU."</p> }
       </div>
-      <ChartPanel tally={lab.tested.tally} loaded={Loading.in_order()}/>
+      <ChartPanel tally={lab.tested.tally} loaded={lab.chosen.loading}/>
       <VerdictPanel tested={lab.tested} runs={lab.runs} empty_runs={lab.empty_runs}/>
     </div>
     <tooltips.Tooltips/>

@@ -120,3 +120,43 @@ test "a dialog explains the test" {
   tab.click("Close")
   expect tab.count(css("dialog")) == 0
 }
+
+test "a rushed raffle is reported, and a change starts the count again" {
+  set_time_limit(2m)
+  tab = open_page()
+  tab.type("Mixing time", "10")
+  expect tab.texts(css("output"))[0] == "1.0 s"
+  wait(11s)
+  expect tab.texts(css(".verdict h2")) == ["Bias found at 200 draws"]
+  expect tab.count(css(".ladder .failed")) == 1 and tab.count(css(".next")) == 0
+
+  tab.click("Make ball 7 heavy")
+  wait(1s)
+  expect tab.is_visible("0 draws") and tab.texts(css(".verdict h2")) == ["Too few draws"]
+}
+
+test "a heavy ball has a black label" {
+  set_time_limit(2m)
+  tab = open_page()
+  tab.click("Pause")
+  expect tab.is_disabled("Extra weight")
+  tab.click("Make ball 1 heavy")
+  tab.type("Extra weight", "55")
+  draw_after(tab, 5s)
+  expect tab.texts(css("output"))[1] == "+55%"
+  expect hue_of(color_in_large_machine(tab, -0.44 + 0.045, 0.765)) == :dark
+  expect hue_of(color_in_large_machine(tab, -0.22 + 0.045, 0.765)) == :gray
+}
+
+test "speed changes how soon the draws come, and doesn't restart the count" {
+  set_time_limit(2m)
+  tab = open_page()
+  tab.click("10×")
+  wait(1700ms)
+  tab.click("Pause")
+  wait(5s)
+  expect tab.is_visible("241 draws")
+
+  tab.click("Run again")
+  expect tab.is_visible("0 draws")
+}

@@ -2,8 +2,7 @@
 import gpu
 import graphics { RenderPass }
 import shading {
-  Quad, Rgb, Rgba, Vec2, abs, floor, fract, rgb, round, saturate, sqrt, step, transparent, vec2,
-  white,
+  Quad, Rgb, Rgba, Vec2, floor, fract, rgb, round, saturate, sqrt, transparent, vec2, white,
 }
 import ./layout { Area }
 import ./marble { Kit, Marble }
@@ -17,6 +16,8 @@ pub type Order = by_number | by_start
 pub data Chart { area: Area, capacity: F32, order: Order }
 
 pub const least_capacity: F32 = 16
+
+const band_color = rgb(0.25, 0.4, 1).with_alpha(0.1)
 
 // The scale grows in steps, so that the piles can be seen rising in between.
 pub fn capacity_for(tally: Tally) -> F32 {
@@ -51,10 +52,15 @@ pub fn Chart.top_of_pile(self, number: Number, tally: Tally, kit: Kit) -> Vec2 {
 }
 
 pub fn Chart.draw(self, edit pass: RenderPass, tally: Tally, kit: Kit) {
-  if tally.draws > 0 { @draw_fair_share(edit pass, tally, kit.pixel_size) }
+  (share, wobble) = (fair_share(tally), usual_wobble(tally))
+  @draw_band(edit pass, share - wobble, share + wobble, band_color)
+  @draw_columns(edit pass, tally, kit)
+  if tally.draws > 0 { @draw_band(edit pass, share, share, white.with_alpha(0.85)) }
+  @draw_labels(edit pass, kit)
+}
 
-  numbers = List.filled_by(ball_count, index => index + 1)
-  columns = numbers.map(number => Column {
+fn Chart.draw_columns(self, edit pass: RenderPass, tally: Tally, kit: Kit) {
+  columns = numbers.all().map(number => Column {
     foot: vec2(@x_of(number, kit), @floor_y()),
     size: vec2(@pitch() * 0.8, @floor_y() - @area.top_left.y),
     wins: F32(tally.wins(number)),
@@ -68,30 +74,25 @@ pub fn Chart.draw(self, edit pass: RenderPass, tally: Tally, kit: Kit) {
     column => Quad.rectangle(column.foot - vec2(0, column.size.y / 2), column.size + 6, 0),
     (pixel, column) => column.color_at(pixel.position_2d(), kit.pixel_size),
   )
-
-  radius = @label_radius()
-  kit.draw_labeled(edit pass, numbers.map(number => Marble {
-    center: vec2(@x_of(number, kit), @floor_y() + radius + 6),
-    radius,
-    number,
-  }))
 }
 
-// A dashed line at the fair share, in a pale band as wide as the usual wobble.
-fn Chart.draw_fair_share(self, edit pass: RenderPass, tally: Tally, pixel_size: F32) {
-  (share, wobble) = (fair_share(tally), usual_wobble(tally))
-  (top, middle, bottom) = (@y_of(share + wobble), @y_of(share), @y_of(share - wobble))
-  pass.draw_quads(
-    gpu.Buffer.of([@area]),
-    :alpha,
-    area => Quad.rectangle(area.center(), area.size, 0),
-    (pixel, _) => {
-      at = pixel.position_2d()
-      band = coverage(max(top - at.y, at.y - bottom), pixel_size)
-      line = coverage(abs(at.y - middle) - 0.7, pixel_size) * step(0.35, fract(at.x / 9))
-      rgb(0.25, 0.4, 1).mix(white, line).with_alpha(max(band * 0.1, line * 0.9))
-    },
+// Shades the chart between two numbers of wins. If they're equal, that makes a thin line.
+fn Chart.draw_band(self, edit pass: RenderPass, low: F32, high: F32, color: Rgba) {
+  (top, bottom) = (@y_of(high), @y_of(low))
+  band = Quad.rectangle(
+    vec2(@area.center().x, (top + bottom) / 2),
+    vec2(@area.size.x, max(bottom - top, 1)),
+    0,
   )
+  pass.draw_quads(gpu.Buffer.of([band]), :alpha, quad => quad, (_, _) => color)
+}
+
+fn Chart.draw_labels(self, edit pass: RenderPass, kit: Kit) {
+  radius = @label_radius()
+  y = @floor_y() + radius + 6
+  labels =
+    numbers.all().map(number => Marble { center: vec2(@x_of(number, kit), y), radius, number })
+  kit.draw_labeled(edit pass, labels)
 }
 
 // `foot` is the middle of the column's bottom edge.

@@ -9,6 +9,5 @@ header small { flex: 1; min-width: 0; text-align: end; line-height: 1.2; }
 
 .shares { display: flex; margin: 0; padding: 0; list-style: none; font-size: 0.85rem; color: var(--muted-foreground); }
 .shares li { flex: 1; display: flex; flex-wrap: wrap; align-items: center; justify-content: center; gap: 2px; }
-.shares i { width: 7px; height: 7px; border-radius: 50%; }
 .shares span { margin-inline-start: 4px; white-space: nowrap; }
 .shares b { color: var(--foreground); font-variant-numeric: tabular-nums; }

@@ -3,7 +3,7 @@ import ./chart { Order }
 import ./lab
 import ./loading { Loading, columns }
 import ./numbers { Number }
-import ./paint
+import ./swatch { Swatch }
 import ./tally { Tally }
 
 const row_names: [Str; _] = ["Bottom row", "Second", "Third", "Top row"]
@@ -30,8 +30,7 @@ pub view ChartPanel(tally: Tally, loaded: Loading) {
       for row, name in row_names key row {
         <li>
           for place in row * columns..(row + 1) * columns {
-            color = paint.color_of(place).to_srgb() * 100
-            <i style.background-color="rgb({color.r}% {color.g}% {color.b}%)"></i>
+            <Swatch place={place}/>
           }
           <span>"{name} " <b>{share_of_row(row, tally, loaded)}</b></span>
         </li>

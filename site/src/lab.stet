@@ -1,18 +1,52 @@
 // What the people at the page have chosen, and how their experiment is going.
 import ./chart { Order }
 import ./experiment { Experiment }
+import ./lessons { Lesson }
+import ./setup { Setup }
 import ./trial { Trial }
 
-pub var chart_order = Order.by_number
+// ## The experiment
 
-pub fn order_chart(order: Order) { @chart_order = order }
+pub var chosen: Setup = Lesson.well_mixed.setup()
+
+// The player starts a new experiment whenever this changes.
+pub var edition = 0
 
 // These are copied from the running experiment, which changes too often for views to read.
 pub var tested = Trial()
 pub var runs = 0
 pub var empty_runs = 0
 
+// A different machine needs draws of its own, so any change starts the count again.
+pub fn choose(setup: Setup) {
+  if setup == @chosen { return }
+  start_over()
+  @chosen = setup
+}
+
+pub fn start_over() {
+  @edition += 1
+  (@tested, @runs, @empty_runs) = (Trial(), 0, 0)
+}
+
 pub fn follow(experiment: Experiment) {
   if @tested.tally.draws != experiment.trial.tally.draws { @tested = experiment.trial }
   (@runs, @empty_runs) = (experiment.runs, experiment.empty_runs)
 }
+
+// ## How it's watched, which can't affect the draws
+
+pub table Speed | label: Str | factor: F64 {
+  paused        | "Pause"    | 0.0
+  slow          | "¼×"       | 0.25
+  normal        | "1×"       | 1.0
+  fast          | "3×"       | 3.0
+  fastest       | "10×"      | 10.0
+}
+
+pub var speed = Speed.normal
+pub var chart_order = Order.by_number
+
+pub fn set_speed(wanted: Speed) { @speed = wanted }
+
+pub fn order_chart(order: Order) { @chart_order = order }

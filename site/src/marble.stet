@@ -3,7 +3,7 @@ import gpu
 import graphics { RenderPass, Texture }
 import shading { Quad, Rgb, Vec2, direction, saturate, sqrt, vec3, white }
 import ./loading { Place }
-import ./numbers { Number, ball_count }
+import ./numbers { Number }
 import ./numerals
 import ./paint { coverage, ink }
 import ./setup { Setup }
@@ -20,9 +20,9 @@ fn Marble.quad(self) -> Quad { Quad.square(@center, @radius + 1) }
 pub type Kit { styles: List<Style>, numerals: Texture, pub readonly pixel_size: F32 }
 
 pub fn Kit.new(setup: Setup, numerals: Texture, pixel_size: F32) -> Kit {
-  styles = List.filled_by(ball_count, index => {
-    place = setup.loading.place_of(index + 1)
-    Style { place, color: paint.color_of(place), is_heavy: setup.heavy.has(index + 1) }
+  styles = numbers.all().map(number => {
+    place = setup.loading.place_of(number)
+    Style { place, color: paint.color_of(place), is_heavy: setup.heavy.has(number) }
   })
 
   Kit { styles, numerals, pixel_size }

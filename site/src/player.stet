@@ -9,7 +9,8 @@ import ./experiment { Experiment }
 import ./lab
 import ./layout { Area }
 import ./scene { Scene, Stage }
-import ./setup { Setup }
+
+const most_work_per_frame = 25ms
 
 // This is none until the browser has answered.
 pub var has_gpu: Bool? = none
@@ -29,9 +30,9 @@ task find_gpu {
 
 // The experiment is kept on the CPU, so it only pauses while there's no GPU.
 pub fn play(canvas: HTMLCanvasElement) {
-  var experiment = Experiment(Setup {}, Random.below(1 << 48))
+  var playback = Playback()
   var scene: Scene? = none
-  var last_frame = await Window.next_frame(), ticks_due = 0.5
+  var last_frame = await Window.next_frame()
   loop {
     now = await Window.next_frame()
 
@@ -43,20 +44,35 @@ pub fn play(canvas: HTMLCanvasElement) {
       continue
     }
 
-    ticks_due += seconds * F64(ticks_per_second)
-    while ticks_due >= 1.0 {
-      experiment.step()
-      ticks_due -= 1.0
-    }
+    if playback.edition != lab.edition { playback = Playback() }
+    playback.advance(seconds * lab.speed.factor)
+    lab.follow(playback.experiment)
 
-    lab.follow(experiment)
     graphics.resize_to_display(canvas)
     if scene is none { scene = Scene(measure_stage()) }
     if edit scene is some(shown) {
       shown.resize(measure_stage())
-      shown.fit_chart(experiment.trial.tally, F32(seconds))
-      shown.draw(canvas, experiment, lab.chart_order)
+      shown.fit_chart(playback.experiment.trial.tally, F32(seconds))
+      shown.draw(canvas, playback.experiment, lab.chart_order)
     }
+  }
+}
+
+// Starting half a tick in keeps a jittery frame from taking a tick too many or too few.
+type Playback { experiment: Experiment, edition: Int, ticks_due: F64 = 0.5 }
+
+fn Playback.new() -> Playback {
+  Playback { experiment: Experiment(lab.chosen, Random.below(1 << 48)), edition: lab.edition }
+}
+
+// Ticks are all the same length, so speed can't affect a draw. A computer that can't keep up just
+// runs the experiment more slowly.
+fn Playback.advance(edit self, seconds: F64) {
+  @ticks_due += seconds * F64(ticks_per_second)
+  deadline = Clock.monotonic() + most_work_per_frame
+  while @ticks_due >= 1.0 {
+    @experiment.step()
+    @ticks_due = if Clock.monotonic() < deadline { @ticks_due - 1.0 } else { 0.5 }
   }
 }
 

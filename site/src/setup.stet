@@ -22,3 +22,8 @@ pub data Setup {
 pub fn Setup.mass_of(self, number: Number) -> F64 {
   if @heavy.has(number) { 1.0 + F64(@extra_percent) / 100.0 } else { 1.0 }
 }
+
+pub fn Setup.with_weight(self, number: Number, is_heavy: Bool) -> Setup {
+  others = @heavy.filter(other => other != number)
+  Setup { ..self, heavy: if is_heavy { (others + [number]).sorted() } else { others } }
+}

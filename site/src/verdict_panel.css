@@ -9,7 +9,7 @@
 .verdict.passing { --tone: #7fd6c2; }
 .verdict.biased { --tone: #ff7d8c; }
 .verdict header { display: flex; align-items: center; justify-content: space-between; }
-.verdict h2 { margin: 0; font-size: 1.3rem; color: var(--tone); }
+.verdict h2 { margin: 0; font-size: 1.2rem; color: var(--tone); }
 .verdict p { margin: 0; font-size: 0.85rem; line-height: 1.35; }
 .empty-runs { color: #f2c879; }
 
@@ -20,7 +20,7 @@ li { flex: 1; display: grid; grid-template-rows: 1fr var(--labels); min-width: 0
 li small { font-size: 10px; line-height: var(--labels); color: var(--muted-foreground); }
 .bar { position: relative; border-radius: 4px; background: rgb(255 255 255 / 4%); }
 .bar b {
-  position: absolute; inset: auto 0 0; min-height: 14px; border-radius: 4px;
+  position: absolute; inset: auto 0 0; display: grid; align-items: end; min-height: 14px; border-radius: 4px;
   font-size: 10px; line-height: 14px; color: #0d1122; background: #7fd6c2;
 }
 .failed b { background: #ff7d8c; }

@@ -44,7 +44,7 @@ pub view VerdictPanel(tested: Trial, runs: Int, empty_runs: Int) {
   if @is_explaining { <Method on.close={@is_explaining = false}/> }
 }
 
-view Look(draws: Int, look: Tally?, is_next: Bool) {
+view Look(draws: Int, look: read Tally?, is_next: Bool) {
   <li class.next={is_next} class.failed={look?.is_too_uneven() == true}>
     <div class="bar">
       if look is some(seen) {

@@ -1,0 +1,23 @@
+aside {
+  display: flex; flex-direction: column; gap: 16px; padding: 16px; overflow-y: auto;
+  border-inline-end: 1px solid #1e2542; background: #0d1122;
+}
+h1 { margin: 0 0 4px; font-size: 1.7rem; line-height: 1.15; color: #ecc985; }
+h2 { margin: 0; font: inherit; font-weight: 500; }
+p { margin: 0; font-size: 0.88rem; line-height: 1.4; color: var(--muted-foreground); }
+section, footer { display: grid; gap: 8px; }
+footer { margin-top: auto; }
+footer .segmented { display: flex; }
+footer .segmented button { flex: 1; }
+
+.lessons { display: grid; grid-template-columns: 1fr 1fr; gap: 5px; }
+.lessons [aria-pressed="true"] { color: #11142a; background: #ecc985; }
+.question { min-height: 2.8em; font-style: italic; color: #d5d9ea; }
+
+label > span { display: flex; justify-content: space-between; width: 100%; }
+output { color: #ecc985; font-variant-numeric: tabular-nums; }
+input[type="range"] { width: 100%; margin: 0; }
+
+.balls { display: grid; grid-template-columns: repeat(5, 1fr); justify-items: center; gap: 5px; }
+.balls button { display: grid; width: auto; padding: 0; border-radius: 50%; }
+.balls [aria-pressed="true"] { box-shadow: 0 0 0 2px #0d1122, 0 0 0 3.5px white; }

@@ -1,0 +1,103 @@
+// The panel of controls beside the stage.
+import icons { Icon }
+import ./lab { Speed }
+import ./lessons { Lesson }
+import ./numbers { Number, ball_count }
+import ./setup { Setup }
+import ./swatch { Swatch }
+
+pub view Controls() {
+  <aside>
+    <hgroup>
+      <h1>"Is the Raffle Fair?"</h1>
+      <p>
+        "One machine and 240 copies, each from a slightly different start. A ball's color shows where it began."
+      </p>
+    </hgroup>
+    <Lessons/>
+    <Tampering/>
+    <footer>
+      <div class="segmented" role="group" aria-label="Speed">
+        for speed in Speed.all {
+          <button class="small" aria-pressed={lab.speed == speed} on.click={lab.set_speed(speed)}>
+            {speed.label}
+          </button>
+        }
+      </div>
+      <button on.click={lab.start_over()}><Icon name={icons.rotate_ccw}/>"Run again"</button>
+    </footer>
+  </aside>
+}
+
+view Lessons() {
+  live current = Lesson.all.first_where(lesson => lesson.setup() == lab.chosen)
+
+  <section aria-label="Things to try">
+    <div class="lessons">
+      for lesson in Lesson.all {
+        <button
+          class="small"
+          aria-pressed={@current == lesson}
+          on.click={lab.choose(lesson.setup())}
+        >
+          {lesson.label}
+        </button>
+      }
+    </div>
+    <p class="question">
+      {@current?.question else "This machine is your own. Will the test find it out?"}
+    </p>
+  </section>
+}
+
+// The two things that pupils do to spoil a raffle.
+view Tampering() {
+  live setup = lab.chosen
+
+  <section>
+    <label>
+      <span>
+        "Mixing time" <output>"{(F64(@setup.mixing_tenths) / 10.0).to_fixed(1)} s"</output>
+      </span>
+      <input
+        type="range"
+        aria-label="Mixing time"
+        min="0"
+        max="100"
+        value={@setup.mixing_tenths}
+        on.input={lab.choose(Setup { ..@setup, mixing_tenths: value })}
+      />
+    </label>
+  </section>
+  <section>
+    <h2>"Pick balls to make heavier"</h2>
+    <div class="balls">
+      for number in 1..=ball_count { <WeightButton number={number}/> }
+    </div>
+    <label>
+      <span>"Extra weight" <output>"+{@setup.extra_percent}%"</output></span>
+      <input
+        type="range"
+        aria-label="Extra weight"
+        min="1"
+        max="100"
+        value={@setup.extra_percent}
+        disabled={@setup.heavy.is_empty()}
+        on.input={lab.choose(Setup { ..@setup, extra_percent: value })}
+      />
+    </label>
+  </section>
+}
+
+view WeightButton(number: Number) {
+  live is_heavy = lab.chosen.heavy.has(number)
+
+  <button
+    class="plain"
+    aria-label="Make ball {number} heavy"
+    aria-pressed={@is_heavy}
+    on.click={lab.choose(lab.chosen.with_weight(number, not @is_heavy))}
+  >
+    <Swatch place={lab.chosen.loading.place_of(number)} number={number} is_heavy={@is_heavy}/>
+  </button>
+}
