@@ -3,6 +3,7 @@ import browser
 import widgets/tooltips
 import ./chart_panel { ChartPanel }
 import ./controls { Controls }
+import ./handles { Handles }
 import ./lab
 import ./player
 import ./verdict_panel { VerdictPanel }
@@ -17,6 +18,7 @@ view Page() {
         on.mount={await player.play(element)}
       ></canvas>
       <div id="hall">
+        if player.large_seat is some(seat) { <Handles seat={seat}/> }
         if player.has_gpu == false { <p class="alert warning">"This page needs WebGPU."</p> }
       </div>
       <ChartPanel tally={lab.tested.tally} loaded={lab.chosen.loading}/>

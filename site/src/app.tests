@@ -1,4 +1,4 @@
-import test_tabs { css, open_tab, wait }
+import test_tabs { css, open_tab, role, wait }
 import ./looking {
   color_in_large_machine, color_in_window, draw_after, hue_of, open_page, racked_hue,
 }
@@ -159,4 +159,66 @@ test "speed changes how soon the draws come, and doesn't restart the count" {
 
   tab.click("Run again")
   expect tab.is_visible("0 draws")
+}
+
+test "the tube and the blower go where they're dragged, and the machines wait meanwhile" {
+  set_time_limit(2m)
+  tab = open_page()
+  wait(200ms)
+  looking.drag_in_large_machine(tab, (0.0, -1.26), (1.26, 0.0))
+  tab.pointer_up()
+  looking.drag_in_large_machine(tab, (0.0, 1.22), (-0.73, 0.98))
+  draw_after(tab, 5s)
+  expect hue_of(color_in_large_machine(tab, 1.2, 0.144)) == :blue
+  expect hue_of(color_in_large_machine(tab, 0.144, -1.2)) == :dark
+  expect hue_of(color_in_large_machine(tab, -0.73 + 0.15, 0.98)) == :yellow
+  expect hue_of(color_in_large_machine(tab, 0.15, 1.22)) == :dark
+  expect racked_hue(tab, 0, 3) == :red and racked_hue(tab, 4, 3) == :pink
+}
+
+test "a baffle can be added, moved by the keys and removed" {
+  set_time_limit(2m)
+  tab = open_page()
+  tab.click("Pause")
+  tab.click("Build")
+  tab.click("Add a baffle")
+  draw_after(tab, 300ms)
+  expect hue_of(color_in_large_machine(tab, -0.525, -0.265)) == :gray
+
+  for _ in 0..3 { tab.press_in(role(:button, "Move baffle 1"), "up") }
+  draw_after(tab, 300ms)
+  expect hue_of(color_in_large_machine(tab, -0.525, -0.265)) == :dark
+  expect hue_of(color_in_large_machine(tab, -0.525, -0.445)) == :gray
+
+  tab.click("Remove one")
+  expect tab.is_disabled("Remove one") and tab.count(css(".handle")) == 3
+}
+
+test "a baffle across the tube means no draws, and the page says why" {
+  set_time_limit(2m)
+  tab = open_page()
+  tab.type("Mixing time", "0")
+  tab.click("Build")
+  tab.click("Add a baffle")
+  wait(200ms)
+  looking.drag_in_large_machine(tab, (-0.35, -0.38), (0.45, -0.85))
+  tab.pointer_up()
+  looking.drag_in_large_machine(tab, (-0.7, -0.15), (-0.45, -0.85))
+  tab.pointer_up()
+  wait(8s)
+  expect tab.is_visible("No ball found the tube in 241 of 241 runs.")
+  expect tab.is_visible("0 draws") and tab.is_visible("Too few draws")
+}
+
+test "the machines don't wait for ever if a baffle is removed while it's held" {
+  set_time_limit(2m)
+  tab = open_page()
+  tab.click("Build")
+  tab.click("Add a baffle")
+  tab.click("10×")
+  wait(200ms)
+  looking.drag_in_large_machine(tab, (-0.35, -0.38), (-0.3, -0.5))
+  tab.press_in("Remove one", "enter")
+  wait(2s)
+  expect tab.is_visible("No bias found yet")
 }

@@ -1,18 +1,20 @@
 aside {
-  display: flex; flex-direction: column; gap: 16px; padding: 16px; overflow-y: auto;
+  display: flex; flex-direction: column; gap: 12px; padding: 16px; overflow-y: auto;
   border-inline-end: 1px solid #1e2542; background: #0d1122;
 }
 h1 { margin: 0 0 4px; font-size: 1.7rem; line-height: 1.15; color: #ecc985; }
-h2 { margin: 0; font: inherit; font-weight: 500; }
-p { margin: 0; font-size: 0.88rem; line-height: 1.4; color: var(--muted-foreground); }
-section, footer { display: grid; gap: 8px; }
+aside :global(h2) { margin: 0; font: inherit; font-weight: 500; }
+aside :global(p) { margin: 0; font-size: 0.88rem; line-height: 1.4; color: var(--muted-foreground); }
+aside :global(section), footer { display: grid; gap: 8px; }
+aside :global([role="tablist"]) { flex: none; }
+.jobs { display: grid; gap: 12px; margin: 0; padding: 0; }
 footer { margin-top: auto; }
 footer .segmented { display: flex; }
 footer .segmented button { flex: 1; }
 
 .lessons { display: grid; grid-template-columns: 1fr 1fr; gap: 5px; }
 .lessons [aria-pressed="true"] { color: #11142a; background: #ecc985; }
-.question { min-height: 2.8em; font-style: italic; color: #d5d9ea; }
+aside .question { min-height: 2.8em; font-style: italic; color: #d5d9ea; }
 
 label > span { display: flex; justify-content: space-between; width: 100%; }
 output { color: #ecc985; font-variant-numeric: tabular-nums; }

@@ -1,12 +1,21 @@
 // The panel of controls beside the stage.
 import icons { Icon }
+import widgets/tabs
+import ./building { Building }
 import ./lab { Speed }
 import ./lessons { Lesson }
 import ./numbers { Number, ball_count }
 import ./setup { Setup }
 import ./swatch { Swatch }
 
+table Job | label: Str {
+  tamper  | "Tamper"
+  build   | "Build"
+}
+
 pub view Controls() {
+  var job = Job.tamper
+
   <aside>
     <hgroup>
       <h1>"Is the Raffle Fair?"</h1>
@@ -15,7 +24,21 @@ pub view Controls() {
       </p>
     </hgroup>
     <Lessons/>
-    <Tampering/>
+    <tabs.Tabs
+      id="jobs"
+      aria-label="Controls"
+      items={Job.all}
+      selected={@job}
+      on.select={@job = value}
+    >
+      view label(tab) { {tab.label} }
+    </tabs.Tabs>
+    <tabs.Panel id="jobs" class="jobs">
+      match @job {
+        :tamper => <Tampering/>
+        :build => <Building/>
+      }
+    </tabs.Panel>
     <footer>
       <div class="segmented" role="group" aria-label="Speed">
         for speed in Speed.all {

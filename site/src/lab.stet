@@ -24,7 +24,19 @@ pub fn choose(setup: Setup) {
   @chosen = setup
 }
 
+// While a part is being dragged, the machines wait. Any other change ends the wait, since it may
+// have removed that part.
+pub var is_adjusting = false
+
+pub fn adjust(setup: Setup) {
+  choose(setup)
+  @is_adjusting = true
+}
+
+pub fn let_go() { @is_adjusting = false }
+
 pub fn start_over() {
+  let_go()
   @edition += 1
   (@tested, @runs, @empty_runs) = (Trial(), 0, 0)
 }

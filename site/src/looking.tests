@@ -116,3 +116,12 @@ pub fn is_anything_in_columns(tab: BrowserTab) -> Bool {
 
   false
 }
+
+// Takes hold of the large machine at one point, and drags to another without letting go.
+pub fn drag_in_large_machine(tab: BrowserTab, from: (F64, F64), to: (F64, F64)) {
+  (from_x, from_y) = in_large_machine(tab, from.0, from.1)
+  (to_x, to_y) = in_large_machine(tab, to.0, to.1)
+  tab.point_at(css("main"), from_x, from_y)
+  tab.pointer_down()
+  tab.point_at(css("main"), to_x, to_y)
+}

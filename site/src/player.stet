@@ -7,13 +7,16 @@ import shading { vec2 }
 import ./ball { ticks_per_second }
 import ./experiment { Experiment }
 import ./lab
-import ./layout { Area }
-import ./scene { Scene, Stage }
+import ./layout { Area, Seat }
+import ./scene { Outlook, Scene, Stage }
 
 const most_work_per_frame = 25ms
 
 // This is none until the browser has answered.
 pub var has_gpu: Bool? = none
+
+// Where the large machine is, once it has been drawn.
+pub var large_seat: Seat? = none
 
 // A browser may take its GPU away, as after a long sleep, and then have none for a while.
 task find_gpu {
@@ -45,7 +48,7 @@ pub fn play(canvas: HTMLCanvasElement) {
     }
 
     if playback.edition != lab.edition { playback = Playback() }
-    playback.advance(seconds * lab.speed.factor)
+    if not lab.is_adjusting { playback.advance(seconds * lab.speed.factor) }
     lab.follow(playback.experiment)
 
     graphics.resize_to_display(canvas)
@@ -53,8 +56,16 @@ pub fn play(canvas: HTMLCanvasElement) {
     if edit scene is some(shown) {
       shown.resize(measure_stage())
       shown.fit_chart(playback.experiment.trial.tally, F32(seconds))
-      shown.draw(canvas, playback.experiment, lab.chart_order)
+      shown.draw(canvas, playback.experiment, outlook_at(now))
+      @large_seat = shown.large_seat()
     }
+  }
+}
+
+fn outlook_at(milliseconds: F64) -> Outlook {
+  Outlook {
+    order: lab.chart_order,
+    air_preview: if lab.is_adjusting { milliseconds / 1000.0 } else { none },
   }
 }
 

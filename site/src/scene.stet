@@ -10,10 +10,16 @@ import ./machines
 import ./marble { Kit }
 import ./numerals
 import ./paint
+import ./streak
 import ./tally { Tally }
+import ./wisps
 
 // The canvas's size, and the parts of it that are kept for the hall and the chart, in CSS pixels.
 pub data Stage { size: Vec2, hall: Area, chart: Area }
+
+// How the experiment is being looked at. `air_preview` is a time in seconds at which to show the
+// air, even though the blower is off.
+pub data Outlook { order: Order, air_preview: F64? }
 
 // A scene holds a texture, so it has to be made again if the GPU is lost.
 pub type Scene {
@@ -31,16 +37,18 @@ pub fn Scene.resize(edit self, stage: Stage) {
   if stage != @stage { (@stage, @seats) = (stage, layout.seats_in(stage.hall)) }
 }
 
+pub fn Scene.large_seat(self) -> Seat { @seats[0] }
+
 // Eases the chart's scale toward one that suits the tally, without ever cutting a pile short.
 pub fn Scene.fit_chart(edit self, tally: Tally, seconds: F32) {
   eased = mix(@chart_capacity, chart.capacity_for(tally), 1 - exp(-5 * seconds))
   @chart_capacity = max(eased, F32(tally.counts.max() else 0))
 }
 
-pub fn Scene.draw(self, canvas: HTMLCanvasElement, experiment: Experiment, order: Order) {
+pub fn Scene.draw(self, canvas: HTMLCanvasElement, experiment: Experiment, outlook: Outlook) {
   frame = Frame.new(canvas)
   kit = Kit(experiment.hall.rig.setup, @numerals, @stage.size.y / F32(frame.height))
-  piles = Chart { area: @stage.chart, capacity: @chart_capacity, order }
+  piles = Chart { area: @stage.chart, capacity: @chart_capacity, order: outlook.order }
   frame.render_to_screen(paint.night, (edit pass) => {
     pass.camera = Camera2d { top_left: Vec2.zero(), size: @stage.size }
     draw_backdrop(edit pass, @seats[0])
@@ -50,6 +58,9 @@ pub fn Scene.draw(self, canvas: HTMLCanvasElement, experiment: Experiment, order
 
     // Draws pass behind the large machine, or they would look like extra balls in it.
     machines.draw_large(edit pass, experiment.hall, 0, @seats[0], kit)
+    if outlook.air_preview is some(seconds) {
+      streak.draw(edit pass, wisps.from_blower(experiment.hall.rig.air, @seats[0], seconds))
+    }
   })
 }
 

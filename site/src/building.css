@@ -1,0 +1,2 @@
+.buttons { display: flex; gap: 5px; }
+.buttons button { flex: 1; }

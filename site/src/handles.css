@@ -1,0 +1,16 @@
+/* A handle's font size is the machine's radius, so that it can be sized in ems. */
+.handle {
+  position: absolute; display: grid; place-items: center;
+  width: 28px; height: 28px; min-height: 0; padding: 0; border-radius: 50%;
+  translate: -50% -50%; cursor: grab; touch-action: none; background: none;
+}
+.handle:active { cursor: grabbing; }
+.handle::after {
+  content: ""; box-sizing: border-box; width: 12px; height: 12px; border-radius: 50%;
+  border: 2px solid #ecc985; background: #11142a; transition: opacity 0.2s, scale 0.2s;
+}
+.handle:hover::after { scale: 1.15; opacity: 1; }
+
+.outer { width: 0.44em; height: 0.44em; }
+.outer::after { width: 100%; height: 100%; border: 1.5px dashed #ecc985; background: none; opacity: 0.45; }
+.aim::after { width: 18px; height: 18px; border: 1.5px dashed #9fc4ff; background: none; opacity: 0.7; }

@@ -1,0 +1,64 @@
+// Handles over the large machine, for dragging its parts or nudging them with the arrow keys.
+import vectors { vec2 }
+import ./chamber { Point }
+import ./lab
+import ./layout { Seat }
+import ./parts { Grip }
+import ./setup { Setup }
+
+const key_step = 0.06
+
+pub view Handles(seat: Seat) {
+  for grip in parts.grips_of(lab.chosen) key grip.label() { <Handle grip={grip} seat={seat}/> }
+}
+
+// A drag is always measured from where it began, so a part that meets a limit isn't bent for good.
+data Drag { start: Point, setup: Setup }
+
+view Handle(grip: Grip, seat: Seat) {
+  var drag: Drag? = none
+  live at = seat.point(grip.position(lab.chosen))
+
+  fn follow(event: PointerEvent) {
+    began = @drag else return
+    if pointer_of(event) == began.start { return }
+    lab.adjust(grip.dragged(began.setup, (pointer_of(event) - began.start) / F64(seat.radius)))
+  }
+
+  fn let_go() {
+    @drag = none
+    lab.let_go()
+  }
+
+  <button
+    class="plain handle"
+    class.outer={grip is :blower | :tube}
+    class.aim={grip is :aim}
+    aria-label={grip.label()}
+    data-tip={grip.label()}
+    style.left="{@at.x}px"
+    style.top="{@at.y}px"
+    style.font-size="{seat.radius}px"
+    on.pointerdown={@drag = Drag { start: pointer_of(event), setup: lab.chosen }}
+    on.pointermove={follow(event)}
+    on.pointerup={let_go()}
+    on.pointercancel={let_go()}
+    on.keydown={
+      shift = arrow(event.key) else return
+      event.prevent_default()
+      lab.choose(grip.dragged(lab.chosen, shift * key_step))
+    }
+  ></button>
+}
+
+fn pointer_of(event: PointerEvent) -> Point { vec2(event.client_x, event.client_y) }
+
+fn arrow(key: Str) -> Point? {
+  match key {
+    "ArrowLeft" => vec2(-1.0, 0.0)
+    "ArrowRight" => vec2(1.0, 0.0)
+    "ArrowUp" => vec2(0.0, -1.0)
+    "ArrowDown" => vec2(0.0, 1.0)
+    else => none
+  }
+}

@@ -1,0 +1,25 @@
+test "each grip follows a small drag that its part is free to make" {
+  setup = with_another_baffle(Setup {})
+  grip = grips_of(setup)[each(0..6)]
+  shift = vec2(0.1, 0.0)
+  moved = grip.position(grip.dragged(setup, shift))
+  expect (moved - grip.position(setup) - shift).length() < 0.01
+}
+
+test "dragging one end of a baffle leaves everything else alone" {
+  setup = with_another_baffle(with_another_baffle(Setup {}))
+  var moved = Grip.baffle_end(1).dragged(setup, vec2(0.0, 5.0))
+  expect moved.baffles[1].to.y == chamber.lowest_baffle
+
+  moved.baffles[1].to = setup.baffles[1].to
+  expect moved == setup
+}
+
+test "there can be from no baffles to four, and new ones don't hide each other" {
+  var setup = Setup {}
+  for _ in 0..6 { setup = with_another_baffle(setup) }
+  expect setup.baffles == spare_baffles
+
+  for _ in 0..6 { setup = without_last_baffle(setup) }
+  expect setup == Setup {}
+}
