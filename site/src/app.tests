@@ -222,3 +222,31 @@ test "the machines don't wait for ever if a baffle is removed while it's held" {
   wait(2s)
   expect tab.is_visible("No bias found yet")
 }
+
+test "dragging a ball in the rack changes where it begins" {
+  tab = open_tab("/")
+  tab.click("Build")
+  expect tab.texts(css(".rack b"))[..6] == ["16", "17", "18", "19", "20", "11"]
+
+  tab.drag(css(".rack li", text: "1"), css(".rack li", text: "16"))
+  expect tab.texts(css(".rack b")).find("1") is some(0..=1)
+  expect tab.name_of(css("#chart > :first-child")) == "Ball 1, from row 4: 0 wins"
+
+  tab.click("In order")
+  expect tab.name_of(css("#chart > :first-child")) == "Ball 1, from row 1: 0 wins"
+}
+
+test "the chart colors each number by where it began, and can be put in that order" {
+  set_time_limit(2m)
+  tab = open_page()
+  tab.click("Build")
+  tab.click("Reverse")
+  draw_after(tab, 300ms)
+  expect looking.hue_in_column(tab, 0, 14.0, offset: -0.35) == :pink
+  expect looking.hue_in_column(tab, 19, 14.0, offset: -0.35) == :violet
+
+  tab.click("By start")
+  draw_after(tab, 300ms)
+  expect looking.hue_in_column(tab, 0, 14.0, offset: -0.35) == :violet
+  expect tab.name_of(css("#chart > :first-child")) == "Ball 20, from row 1: 0 wins"
+}

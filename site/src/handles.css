@@ -12,5 +12,5 @@
 .handle:hover::after { scale: 1.15; opacity: 1; }
 
 .outer { width: 0.44em; height: 0.44em; }
-.outer::after { width: 100%; height: 100%; border: 1.5px dashed #ecc985; background: none; opacity: 0.45; }
+.outer::after { position: absolute; inset: 0; width: auto; height: auto; border: 1.5px dashed #ecc985; background: none; opacity: 0.45; }
 .aim::after { width: 18px; height: 18px; border: 1.5px dashed #9fc4ff; background: none; opacity: 0.7; }

@@ -18,19 +18,26 @@ pub fn Loading.in_order() -> Loading {
   Loading { numbers: [1, 2, 3, 4, 5, 6, 7, 8, 9, 10, 11, 12, 13, 14, 15, 16, 17, 18, 19, 20] }
 }
 
-pub fn Loading.reverse(edit self) { @numbers.reverse() }
+// This is none if a number is missing or repeated.
+pub fn Loading.of(numbers: [Number]) -> Loading? {
+  spec is_complete = numbers.size == ball_count
+    and every number: Number { numbers.count_of(number) == 1 }
+  claim if result is some(loading) { loading.numbers == numbers } else { not is_complete }
 
-pub fn Loading.shuffle(edit self, seed: Int) {
-  var rng = random.new(seed)
-  rng.shuffle(edit @numbers)
+  if numbers.size != ball_count { return none }
+  for number in 1..=ball_count {
+    if numbers.count(other => other == number) != 1 { return none }
+  }
+
+  Loading { numbers }
 }
 
-// Takes a ball out and puts it back elsewhere. Those in between shift along to make room.
-pub fn Loading.move(edit self, from: Place, to: Place) {
-  claim @numbers[to] == old @numbers[from]
+pub fn Loading.reversed(self) -> Loading { Loading { numbers: @numbers.reversed() } }
 
-  number = @numbers.remove(from)
-  @numbers.insert(to, number)
+pub fn Loading.shuffled(self, seed: Int) -> Loading {
+  var rng = random.new(seed), numbers = @numbers
+  rng.shuffle(edit numbers)
+  Loading { numbers }
 }
 
 pub fn Loading.place_of(self, number: Number) -> Place {

@@ -23,7 +23,7 @@ fn mean_gap(a: Machine, b: Machine) -> F64 {
 // Any arrangement that dragging could give.
 fn random_setup(seed: Int) -> Setup {
   var rng = random.new(seed), setup = Setup { mixing_tenths: rng.between(0, 30) }
-  setup.loading.shuffle(seed)
+  setup.loading = setup.loading.shuffled(seed)
   setup.heavy = rng.sample(setup.loading.numbers, rng.below(6))
   setup.extra_percent = rng.between(1, 100)
   setup.blower.move_toward(random_point(edit rng))
@@ -41,7 +41,7 @@ fn random_point(edit rng: random.Rng) -> Point { vec2(rng.normal(), rng.normal()
 
 test "the balls start in the rack, in the loading order and with their weights" {
   var setup = Setup { heavy: [20], extra_percent: 50 }
-  setup.loading.reverse()
+  setup.loading = setup.loading.reversed()
   machine = started(Rig(setup), 1)
   expect (position_of(machine, 20) - chamber.rack_spot(0)).max_abs_component() <= largest_nudge
   expect machine.balls.filter(ball => ball.mass != 1.0).map(ball => (ball.number, ball.mass))
@@ -77,7 +77,7 @@ test "nothing is drawn if a baffle blocks the tube" {
 test "the numbers are only paint, so repainting them leaves the same place winning" {
   seed = each(0..10)
   var repainted = Setup {}
-  repainted.loading.shuffle(seed)
+  repainted.loading = repainted.loading.shuffled(seed)
   plain_winner = finished(Rig(Setup {}), seed).winner else panic("nothing was drawn")
   expect finished(Rig(repainted), seed).winner == repainted.loading.numbers[plain_winner - 1]
 }
