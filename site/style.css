@@ -10,3 +10,8 @@ main { display: grid; grid-template-columns: 272px 1fr; height: 100dvh; }
 .stage > canvas { position: absolute; inset: 0; width: 100%; height: 100%; }
 #hall { grid-column: 1 / -1; }
 #hall > .alert { position: absolute; inset: 40% 20% auto; }
+#hall.over-copy { cursor: zoom-in; }
+.caption {
+  position: absolute; margin: 0; translate: -50% -5.6em; white-space: nowrap; pointer-events: none;
+  font-family: var(--font-heading); color: #ecc985; text-shadow: 0 0 6px #080b18;
+}

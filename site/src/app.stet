@@ -1,10 +1,12 @@
 // The page. The GPU draws on one canvas that lies behind the stage, and the words go over it.
 import browser
+import shading { vec2 }
 import widgets/tooltips
 import ./chart_panel { ChartPanel }
 import ./controls { Controls }
 import ./handles { Handles }
 import ./lab
+import ./layout
 import ./player
 import ./verdict_panel { VerdictPanel }
 
@@ -17,13 +19,40 @@ view Page() {
         aria-label="A large raffle machine, ringed by 240 small copies"
         on.mount={await player.play(element)}
       ></canvas>
-      <div id="hall">
-        if player.large_seat is some(seat) { <Handles seat={seat}/> }
-        if player.has_gpu == false { <p class="alert warning">"This page needs WebGPU."</p> }
-      </div>
+      <Hall/>
       <ChartPanel tally={lab.tested.tally} loaded={lab.chosen.loading}/>
       <VerdictPanel tested={lab.tested} runs={lab.runs} empty_runs={lab.empty_runs}/>
     </div>
     <tooltips.Tooltips/>
   </main>
+}
+
+// It shares the canvas's top left corner, so the machines' seats are in its own pixels.
+view Hall() {
+  var is_over_copy = false
+
+  <div
+    id="hall"
+    role="presentation"
+    class.over-copy={@is_over_copy}
+    on.pointermove={@is_over_copy = seat_under(event) is some(1..)}
+    on.click={if event.target_is_self and seat_under(event) is some(seat) { lab.watch_seat(seat) }}
+  >
+    if player.seats.first() is some(large) {
+      <p
+        class="caption"
+        style.left="{large.center.x}px"
+        style.top="{large.center.y}px"
+        style.font-size="{large.radius * 0.105}px"
+      >
+        {lab.caption}
+      </p>
+      <Handles seat={large}/>
+    }
+    if player.has_gpu == false { <p class="alert warning">"This page needs WebGPU."</p> }
+  </div>
+}
+
+fn seat_under(event: PointerEvent) -> Int? {
+  layout.seat_at(player.seats, vec2(F32(event.x), F32(event.y)))
 }

@@ -250,3 +250,49 @@ test "the chart colors each number by where it began, and can be put in that ord
   expect looking.hue_in_column(tab, 0, 14.0, offset: -0.35) == :violet
   expect tab.name_of(css("#chart > :first-child")) == "Ball 20, from row 1: 0 wins"
 }
+
+test "clicking a copy shows it large, and its caption names the ball that's counted" {
+  set_time_limit(2m)
+  tab = open_page()
+  tab.type("Mixing time", "0")
+  wait(300ms)
+  expect tab.texts(css(".caption")) == ["Machine 1 is loaded"]
+
+  // With no mixing, the ball at the top of the jet wins, and the last machine has yet to start.
+  draw_after(tab, 2900ms)
+  expect tab.texts(css(".caption")) == ["Machine 1 drew ball 18"]
+  expect hue_of(color_in_large_machine(tab, 0.0, -1.26 + 0.08)) is :red | :pink
+
+  seat = looking.seat_of(tab, 240)
+  tab.point_at(css("main"), F64(seat.center.x), F64(seat.center.y))
+  tab.pointer_down()
+  tab.pointer_up()
+  draw_after(tab, 200ms)
+  expect tab.texts(css(".caption")) == ["Machine 241 is loaded"]
+  expect racked_hue(tab, 0, 3) == :red
+  expect hue_of(looking.color_in_seat(tab, seat, 0.0, -1.26)) != :dark
+
+  wait(2s)
+  expect looking.wins_by_column(tab)[17] > 0
+}
+
+test "pointing at a column picks out its ball in the machines" {
+  set_time_limit(2m)
+  tab = open_page()
+  tab.click("Pause")
+  tab.hover(css("#chart > :last-child"))
+  draw_after(tab, 300ms)
+  expect racked_hue(tab, 4, 3) == :pink and racked_hue(tab, 0, 3) == :dark
+
+  tab.hover("Pause")
+  draw_after(tab, 300ms)
+  expect racked_hue(tab, 0, 3) == :red
+}
+
+test "a line of light round the globe shows how much of the mixing is done" {
+  set_time_limit(2m)
+  tab = open_page()
+  draw_after(tab, 4500ms)
+  expect hue_of(color_in_large_machine(tab, 1.085, 0.0)) == :blue
+  expect hue_of(color_in_large_machine(tab, 0.651, -0.868)) == :dark
+}

@@ -2,6 +2,7 @@
 // work in the chamber's own units and keep thin lines a pixel wide.
 import gpu
 import graphics { RenderPass }
+import math { pi }
 import shading {
   Quad, Rgb, Rgba, Vec2, abs, exp, saturate, sin, smoothstep, transparent, vec2, white,
 }
@@ -30,7 +31,8 @@ fn Fittings.of(setup: Setup) -> Fittings {
 }
 
 // `blowing` and `open` are 0 or 1. `glow` is the winner's color, and is black until there is one.
-pub data Cabinet { seat: Seat, blowing: F32, open: F32, glow: Rgb, fan_turn: F32 }
+// `fuse` is the share of the mixing time that has passed.
+pub data Cabinet { seat: Seat, blowing: F32, open: F32, glow: Rgb, fuse: F32, fan_turn: F32 }
 
 pub fn draw(edit pass: RenderPass, cabinets: [Cabinet], setup: Setup, pixel_size: F32) {
   fittings = Fittings.of(setup)
@@ -49,12 +51,27 @@ fn Cabinet.color_at(self, point: Vec2, pixel_size: F32, fittings: Fittings) -> R
   from_nozzle = at - fittings.nozzle
   in_blower = vec2(fittings.heading.dot(from_nozzle), fittings.heading.cross(from_nozzle))
 
-  var color = @paint_blower(transparent, in_blower, pixel)
+  var color = @paint_fuse(in_tube, pixel)
+  color = @paint_blower(color, in_blower, pixel)
   color = @paint_globe(color, at, pixel)
   for bar in fittings.baffles.items() { color = paint_baffle(color, bar, at, pixel) }
   color = @paint_tube(color, in_tube, pixel)
   halo = exp((in_tube - vec2(cup_distance, 0)).length() * -9) * smoothstep(1.6, 1.4, at.length())
   color + (@glow * (halo * 1.6)).with_alpha(0)
+}
+
+// Two lines of light creep round the globe, and reach the tube just as it opens.
+fn Cabinet.paint_fuse(self, in_tube: Vec2, pixel: F32) -> Rgba {
+  way_round = abs(in_tube.y.atan2(-in_tube.x)) / F32(pi)
+  ahead = @fuse * 0.94 - way_round
+  line = coverage(abs(in_tube.length() - 1.085) - 0.007, pixel) * smoothstep(0, 0.004, ahead)
+
+  // On a small copy it would only blur the rim.
+  over(
+    transparent,
+    glass,
+    line * (0.22 + 0.78 * exp(-abs(ahead) * 14)) * smoothstep(0.03, 0.015, pixel),
+  )
 }
 
 fn Cabinet.paint_globe(self, below: Rgba, at: Vec2, pixel: F32) -> Rgba {
@@ -70,7 +87,7 @@ fn Cabinet.paint_globe(self, below: Rgba, at: Vec2, pixel: F32) -> Rgba {
     + 0.25 * saturate(at.dot(vec2(0.6, 0.8))).powi(5)
   rim = (brass * gleam * (1.15 - across * across * 0.6)).mix(
     @glow,
-    saturate((@glow.r + @glow.g + @glow.b) * 0.5) * 0.7,
+    saturate((@glow.r + @glow.g + @glow.b) * 0.6) * 0.75,
   )
   over(globe, rim, coverage((abs(across) - 1) * half_width, pixel))
 }

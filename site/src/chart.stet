@@ -34,7 +34,7 @@ fn usual_wobble(tally: Tally) -> F32 { 2 * sqrt(fair_share(tally) * (1 - 1 / F32
 
 fn Chart.pitch(self) -> F32 { @area.size.x / F32(ball_count) }
 
-fn Chart.label_radius(self) -> F32 { min(@pitch() * 0.46, 14) }
+pub fn Chart.label_radius(self) -> F32 { min(@pitch() * 0.46, 14) }
 
 fn Chart.floor_y(self) -> F32 { @area.top_left.y + @area.size.y - 2 * @label_radius() - 6 }
 

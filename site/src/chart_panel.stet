@@ -23,7 +23,13 @@ pub view ChartPanel(tally: Tally, loaded: Loading) {
     <div id="chart">
       for number in @numbers {
         words = describe(number, tally, loaded)
-        <div role="img" aria-label={words} data-tip={words}></div>
+        <div
+          role="img"
+          aria-label={words}
+          data-tip={words}
+          on.pointerenter={lab.spotlight(number)}
+          on.pointerleave={lab.spotlight(none)}
+        ></div>
       }
     </div>
     <ul class="shares" aria-label="Share of wins by starting row">

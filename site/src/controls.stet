@@ -20,7 +20,7 @@ pub view Controls() {
     <hgroup>
       <h1>"Is the Raffle Fair?"</h1>
       <p>
-        "One machine and 240 copies, each from a slightly different start. A ball's color shows where it began."
+        "One machine and 240 copies, each from a slightly different start. A ball's color shows where it began. Click a copy to see it large."
       </p>
     </hgroup>
     <Lessons/>

@@ -19,7 +19,7 @@ pub fn draw(edit pass: RenderPass, experiment: Experiment, seats: [Seat], chart:
 
     // It swells as it leaves, so that its number can be read, and shrinks to a bead as it lands.
     cruising =
-      mix(seat.radius * F32(ball_radius), seats[0].radius * 0.05, smoothstep(0, 0.25, progress))
+      mix(seat.radius * F32(ball_radius), chart.label_radius() * 0.7, smoothstep(0, 0.25, progress))
     radius = mix(cruising, 3, smoothstep(0.75, 1, progress))
     marbles.push(Marble { center, radius, number: flight.number })
     tail = along_arc(from, to, max(progress - 0.08, 0))
@@ -27,7 +27,7 @@ pub fn draw(edit pass: RenderPass, experiment: Experiment, seats: [Seat], chart:
       tail,
       head: center,
       radius,
-      color: kit.style_of(flight.number).color * 0.6,
+      color: kit.style_of(flight.number).light() * 0.6,
     })
   }
 

@@ -1,9 +1,12 @@
 // What the people at the page have chosen, and how their experiment is going.
 import ./chart { Order }
 import ./experiment { Experiment }
+import ./hall { MachineId }
 import ./lessons { Lesson }
+import ./numbers { Number }
 import ./setup { Setup }
 import ./trial { Trial }
+import ./wording
 
 // ## The experiment
 
@@ -16,6 +19,7 @@ pub var edition = 0
 pub var tested = Trial()
 pub var runs = 0
 pub var empty_runs = 0
+pub var caption = ""
 
 // A different machine needs draws of its own, so any change starts the count again.
 pub fn choose(setup: Setup) {
@@ -44,6 +48,7 @@ pub fn start_over() {
 pub fn follow(experiment: Experiment) {
   if @tested.tally.draws != experiment.trial.tally.draws { @tested = experiment.trial }
   (@runs, @empty_runs) = (experiment.runs, experiment.empty_runs)
+  @caption = wording.caption(experiment.hall, @watched)
 }
 
 // ## How it's watched, which can't affect the draws
@@ -59,6 +64,19 @@ pub table Speed | label: Str | factor: F64 {
 pub var speed = Speed.normal
 pub var chart_order = Order.by_number
 
+// The machine that's shown large, and a ball that's picked out in every machine.
+pub var watched: MachineId = 0
+pub var spotlit: Number? = none
+
 pub fn set_speed(wanted: Speed) { @speed = wanted }
+
+// The machine in this seat changes places with the large one, so the first machine may have moved.
+pub fn watch_seat(seat: MachineId) {
+  if seat != 0 {
+    @watched = if seat == @watched { 0 } else { seat }
+  }
+}
+
+pub fn spotlight(number: Number?) { @spotlit = number }
 
 pub fn order_chart(order: Order) { @chart_order = order }

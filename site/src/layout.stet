@@ -33,6 +33,11 @@ pub fn seats_in(area: Area) -> List<Seat> {
   }
 }
 
+// Which seat is under a point, if any.
+pub fn seat_at(seats: [Seat], point: Vec2) -> Int? {
+  seats.find_where(seat => (point - seat.center).length() < seat.radius * 1.25)
+}
+
 // `pitch` is the distance between neighbors.
 fn rings_round(middle: Seat, area: Area, pitch: F32) -> List<Seat> {
   var seats = List<Seat>(), distance = middle.radius * machine_reach + pitch / 2

@@ -11,9 +11,10 @@ import ./numbers { ball_count }
 import ./streak { Streak }
 import ./wisps
 
-pub fn draw_copies(edit pass: RenderPass, hall: Hall, seats: [Seat], kit: Kit) {
+pub fn draw_copies(edit pass: RenderPass, hall: Hall, seats: [Seat], watched: MachineId, kit: Kit) {
   var cabinets = List<Cabinet>(), marbles = List<Marble>()
-  for id in 1..machine_count {
+  for id in 0..machine_count {
+    if id == watched { continue }
     cabinets.push(cabinet_of(hall, id, seats[id], kit))
     marbles.append(marbles_in(hall, id, seats[id], kit))
   }
@@ -32,12 +33,13 @@ pub fn draw_large(edit pass: RenderPass, hall: Hall, id: MachineId, seat: Seat, 
 fn cabinet_of(hall: Hall, id: MachineId, seat: Seat, kit: Kit) -> Cabinet {
   machine = hall.machines[id]
   is_blowing = machine.is_blowing(hall.rig)
-  winner_color = machine.winner.map(number => kit.style_of(number).color) else black
+  winner_color = machine.winner.map(number => kit.style_of(number).light()) else black
   Cabinet {
     seat,
     blowing: if is_blowing { 1 } else { 0 },
     open: if machine.is_gate_open(hall.rig) { 1 } else { 0 },
     glow: winner_color * smoothstep(0.4, 0, F32(hall.reloading(id))),
+    fuse: if is_blowing { F32(hall.rig.share_mixed(machine.tick)) } else { 0 },
     fan_turn: if is_blowing { F32(machine.tick) * 0.6 } else { 0 },
   }
 }
@@ -84,6 +86,6 @@ fn trail_of(ball: Ball, seat: Seat, kit: Kit) -> Streak {
     tail: seat.point(tail / max(tail.length() / 0.93, 1.0)),
     head: seat.point(ball.at),
     radius: seat.radius * F32(ball_radius),
-    color: kit.style_of(ball.number).color * 0.3,
+    color: kit.style_of(ball.number).light() * 0.3,
   }
 }

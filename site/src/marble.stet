@@ -9,7 +9,10 @@ import ./paint { coverage, ink }
 import ./setup { Setup }
 
 // How one number's ball looks.
-pub data Style { place: Place, color: Rgb, is_heavy: Bool }
+pub data Style { place: Place, color: Rgb, is_heavy: Bool, opacity: F32 }
+
+// The light that the ball gives off, as a trail or as a winner.
+pub fn Style.light(self) -> Rgb { @color * @opacity }
 
 // A ball as it's shown, in CSS pixels. `turn` is how far its label has rolled, in radians.
 pub data Marble { center: Vec2, radius: F32, number: Number, turn: F32 = 0 }
@@ -19,10 +22,16 @@ fn Marble.quad(self) -> Quad { Quad.square(@center, @radius + 1) }
 // What it takes to draw balls in one frame. Ball 1's style comes first.
 pub type Kit { styles: List<Style>, numerals: Texture, pub readonly pixel_size: F32 }
 
-pub fn Kit.new(setup: Setup, numerals: Texture, pixel_size: F32) -> Kit {
+// If one ball is spotlit, the others are faint.
+pub fn Kit.new(setup: Setup, spotlit: Number?, numerals: Texture, pixel_size: F32) -> Kit {
   styles = numbers.all().map(number => {
     place = setup.loading.place_of(number)
-    Style { place, color: paint.color_of(place), is_heavy: setup.heavy.has(number) }
+    Style {
+      place,
+      color: paint.color_of(place),
+      is_heavy: setup.heavy.has(number),
+      opacity: if spotlit is none or spotlit == number { 1 } else { 0.07 },
+    }
   })
 
   Kit { styles, numerals, pixel_size }
@@ -37,7 +46,8 @@ pub fn Kit.draw_dots(self, edit pass: RenderPass, marbles: [Marble]) {
     marble => marble.quad(),
     (pixel, marble) => {
       distance = (pixel.position_2d() - marble.center).length() - marble.radius
-      @style_of(marble.number).color.with_alpha(coverage(distance, @pixel_size))
+      style = @style_of(marble.number)
+      style.color.with_alpha(coverage(distance, @pixel_size) * style.opacity)
     },
   )
 }
@@ -56,7 +66,7 @@ pub fn Kit.draw_labeled(self, edit pass: RenderPass, marbles: [Marble]) {
       numeral = numerals.ink_at(@numerals, F32(marble.number), on_label, size / label_radius)
       label = if style.is_heavy { ink.mix(white, numeral) } else { white.mix(ink, sqrt(numeral)) }
       color = style.color.mix(label, coverage(at.length() - label_radius * 0.88, size))
-      lit(color, at, size).with_alpha(coverage(at.length() - 1, size))
+      lit(color, at, size).with_alpha(coverage(at.length() - 1, size) * style.opacity)
     },
   )
 }

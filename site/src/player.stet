@@ -15,8 +15,8 @@ const most_work_per_frame = 25ms
 // This is none until the browser has answered.
 pub var has_gpu: Bool? = none
 
-// Where the large machine is, once it has been drawn.
-pub var large_seat: Seat? = none
+// Where the machines are, once they have been drawn. The large seat comes first.
+pub var seats: List<Seat> = []
 
 // A browser may take its GPU away, as after a long sleep, and then have none for a while.
 task find_gpu {
@@ -57,7 +57,7 @@ pub fn play(canvas: HTMLCanvasElement) {
       shown.resize(measure_stage())
       shown.fit_chart(playback.experiment.trial.tally, F32(seconds))
       shown.draw(canvas, playback.experiment, outlook_at(now))
-      @large_seat = shown.large_seat()
+      if @seats != shown.seats { @seats = shown.seats }
     }
   }
 }
@@ -65,6 +65,8 @@ pub fn play(canvas: HTMLCanvasElement) {
 fn outlook_at(milliseconds: F64) -> Outlook {
   Outlook {
     order: lab.chart_order,
+    watched: lab.watched,
+    spotlit: lab.spotlit,
     air_preview: if lab.is_adjusting { milliseconds / 1000.0 } else { none },
   }
 }

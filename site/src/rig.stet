@@ -23,6 +23,11 @@ pub fn Rig.opening_tick(self) -> Int { racked_ticks + @setup.mixing_tenths * tic
 
 pub fn Rig.run_ticks(self) -> Int { @opening_tick() + drawing_ticks + resting_ticks }
 
+// How much of the mixing time has passed, from 0 to 1.
+pub fn Rig.share_mixed(self, tick: Int) -> F64 {
+  (F64(tick - racked_ticks) / F64(max(@opening_tick() - racked_ticks, 1))).clamp(0.0, 1.0)
+}
+
 pub fn Rig.phase_at(self, tick: Int) -> Phase {
   if tick < racked_ticks {
     :racked

@@ -5,9 +5,11 @@ import shading { Camera2d, Vec2, exp, mix }
 import ./chart { Chart, Order }
 import ./experiment { Experiment }
 import ./flights
+import ./hall { MachineId }
 import ./layout { Area, Seat }
 import ./machines
 import ./marble { Kit }
+import ./numbers { Number }
 import ./numerals
 import ./paint
 import ./streak
@@ -19,12 +21,12 @@ pub data Stage { size: Vec2, hall: Area, chart: Area }
 
 // How the experiment is being looked at. `air_preview` is a time in seconds at which to show the
 // air, even though the blower is off.
-pub data Outlook { order: Order, air_preview: F64? }
+pub data Outlook { order: Order, watched: MachineId, spotlit: Number?, air_preview: F64? }
 
 // A scene holds a texture, so it has to be made again if the GPU is lost.
 pub type Scene {
   stage: Stage,
-  seats: List<Seat>,
+  pub readonly seats: List<Seat>,
   numerals: Texture,
   chart_capacity: F32 = chart.least_capacity,
 }
@@ -37,8 +39,6 @@ pub fn Scene.resize(edit self, stage: Stage) {
   if stage != @stage { (@stage, @seats) = (stage, layout.seats_in(stage.hall)) }
 }
 
-pub fn Scene.large_seat(self) -> Seat { @seats[0] }
-
 // Eases the chart's scale toward one that suits the tally, without ever cutting a pile short.
 pub fn Scene.fit_chart(edit self, tally: Tally, seconds: F32) {
   eased = mix(@chart_capacity, chart.capacity_for(tally), 1 - exp(-5 * seconds))
@@ -47,19 +47,26 @@ pub fn Scene.fit_chart(edit self, tally: Tally, seconds: F32) {
 
 pub fn Scene.draw(self, canvas: HTMLCanvasElement, experiment: Experiment, outlook: Outlook) {
   frame = Frame.new(canvas)
-  kit = Kit(experiment.hall.rig.setup, @numerals, @stage.size.y / F32(frame.height))
+  hall = experiment.hall
+  kit = Kit(hall.rig.setup, outlook.spotlit, @numerals, @stage.size.y / F32(frame.height))
   piles = Chart { area: @stage.chart, capacity: @chart_capacity, order: outlook.order }
+  large = @seats[0]
+
+  // The watched machine changes places with the first.
+  var seats = copy @seats
+  seats.swap(0, outlook.watched)
+
   frame.render_to_screen(paint.night, (edit pass) => {
     pass.camera = Camera2d { top_left: Vec2.zero(), size: @stage.size }
-    draw_backdrop(edit pass, @seats[0])
-    machines.draw_copies(edit pass, experiment.hall, @seats, kit)
+    draw_backdrop(edit pass, large)
+    machines.draw_copies(edit pass, hall, seats, outlook.watched, kit)
     piles.draw(edit pass, experiment.trial.tally, kit)
-    flights.draw(edit pass, experiment, @seats, piles, kit)
+    flights.draw(edit pass, experiment, seats, piles, kit)
 
     // Draws pass behind the large machine, or they would look like extra balls in it.
-    machines.draw_large(edit pass, experiment.hall, 0, @seats[0], kit)
+    machines.draw_large(edit pass, hall, outlook.watched, large, kit)
     if outlook.air_preview is some(seconds) {
-      streak.draw(edit pass, wisps.from_blower(experiment.hall.rig.air, @seats[0], seconds))
+      streak.draw(edit pass, wisps.from_blower(hall.rig.air, large, seconds))
     }
   })
 }

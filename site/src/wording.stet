@@ -1,7 +1,20 @@
-// The test's verdict in words. None of them calls a machine fair, since no test can show that.
+// What the page says about a run and about the test. It never calls a machine fair, since no test
+// can show that.
+import ./hall { Hall, MachineId }
 import ./numbers { Number, ball_count }
 import ./tally { Tally }
 import ./trial { Trial, Verdict }
+
+// It's empty while the balls are flying, so as not to hide them.
+pub fn caption(hall: Hall, id: MachineId) -> Text {
+  machine = hall.machines[id]
+  match hall.rig.phase_at(machine.tick) {
+    :racked => "Machine {id + 1} is loaded"
+    _ if machine.winner is some(number) => "Machine {id + 1} drew ball {number}"
+    :resting => "No ball found the tube"
+    else => ""
+  }
+}
 
 pub fn headline(verdict: Verdict) -> Text {
   match verdict {
