@@ -15,3 +15,4 @@ main { display: grid; grid-template-columns: 272px 1fr; height: 100dvh; }
   position: absolute; margin: 0; translate: -50% -5.6em; white-space: nowrap; pointer-events: none;
   font-family: var(--font-heading); color: #ecc985; text-shadow: 0 0 6px #080b18;
 }
+dialog.notebook { width: min(950px, 94vw); max-width: none; }

@@ -296,3 +296,25 @@ test "a line of light round the globe shows how much of the mixing is done" {
   expect hue_of(color_in_large_machine(tab, 1.085, 0.0)) == :blue
   expect hue_of(color_in_large_machine(tab, 0.651, -0.868)) == :dark
 }
+
+test "the notebook lists each experiment that had a look, with the setup that it ran on" {
+  set_time_limit(2m)
+  tab = open_page()
+  tab.click("Notebook")
+  expect tab.has_text(css("dialog"), "written down here once it has 200 draws")
+  tab.click("Close")
+
+  tab.click("10×")
+  wait(1700ms)
+  tab.click("Lopsided")
+  wait(500ms)
+  tab.click("Rushed")
+  tab.click("Make ball 9 heavy")
+  tab.click("Make ball 2 heavy")
+  wait(1200ms)
+  tab.click("Notebook")
+  expect tab.texts(css("dialog tbody tr")) == [
+    "2 2.0 s 2, 9 (+30%) standard 241 Bias found at 200 draws",
+    "1 6.0 s None standard 241 No bias found yet",
+  ]
+}

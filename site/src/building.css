@@ -1,6 +1,3 @@
-.buttons { display: flex; gap: 5px; }
-.buttons button { flex: 1; }
-
 /* The rack's rows are bare balls, each under a clear handle that covers it. */
 section :global(.rack) { display: grid; grid-template-columns: repeat(5, 1fr); justify-items: center; gap: 5px; }
 section :global(.sortable-row) {

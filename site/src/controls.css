@@ -12,6 +12,9 @@ footer { margin-top: auto; }
 footer .segmented { display: flex; }
 footer .segmented button { flex: 1; }
 
+aside :global(.buttons) { display: flex; gap: 5px; }
+aside :global(.buttons button) { flex: 1; padding-inline: 6px; }
+
 .lessons { display: grid; grid-template-columns: 1fr 1fr; gap: 5px; }
 .lessons [aria-pressed="true"] { color: #11142a; background: #ecc985; }
 aside .question { min-height: 2.8em; font-style: italic; color: #d5d9ea; }

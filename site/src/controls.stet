@@ -4,9 +4,11 @@ import widgets/tabs
 import ./building { Building }
 import ./lab { Speed }
 import ./lessons { Lesson }
+import ./notebook_dialog { NotebookDialog }
 import ./numbers { Number, ball_count }
 import ./setup { Setup }
 import ./swatch { Swatch }
+import ./wording
 
 table Job | label: Str {
   tamper  | "Tamper"
@@ -15,6 +17,7 @@ table Job | label: Str {
 
 pub view Controls() {
   var job = Job.tamper
+  var is_reading = false
 
   <aside>
     <hgroup>
@@ -47,9 +50,15 @@ pub view Controls() {
           </button>
         }
       </div>
-      <button on.click={lab.start_over()}><Icon name={icons.rotate_ccw}/>"Run again"</button>
+      <div class="buttons">
+        <button on.click={lab.start_over()}><Icon name={icons.rotate_ccw}/>"Run again"</button>
+        <button on.click={@is_reading = true}><Icon name={icons.notebook_pen}/>"Notebook"</button>
+      </div>
     </footer>
   </aside>
+  if @is_reading {
+    <NotebookDialog entries={lab.entries} on.close={@is_reading = false}/>
+  }
 }
 
 view Lessons() {
@@ -80,7 +89,7 @@ view Tampering() {
   <section>
     <label>
       <span>
-        "Mixing time" <output>"{(F64(@setup.mixing_tenths) / 10.0).to_fixed(1)} s"</output>
+        "Mixing time" <output>{wording.mixing_time(@setup)}</output>
       </span>
       <input
         type="range"

@@ -3,6 +3,7 @@ import ./chart { Order }
 import ./experiment { Experiment }
 import ./hall { MachineId }
 import ./lessons { Lesson }
+import ./notebook { Entry }
 import ./numbers { Number }
 import ./setup { Setup }
 import ./trial { Trial }
@@ -20,6 +21,10 @@ pub var tested = Trial()
 pub var runs = 0
 pub var empty_runs = 0
 pub var caption = ""
+
+// The notebook has the newest experiment first, which may be the one that's running.
+var past_entries: List<Entry> = []
+pub live entries = notebook.with_entry(@past_entries, @chosen, @tested)
 
 // A different machine needs draws of its own, so any change starts the count again.
 pub fn choose(setup: Setup) {
@@ -41,6 +46,7 @@ pub fn let_go() { @is_adjusting = false }
 
 pub fn start_over() {
   let_go()
+  @past_entries = @entries
   @edition += 1
   (@tested, @runs, @empty_runs) = (Trial(), 0, 0)
 }

@@ -2,8 +2,11 @@
 // can show that.
 import ./hall { Hall, MachineId }
 import ./numbers { Number, ball_count }
+import ./setup { Setup }
 import ./tally { Tally }
 import ./trial { Trial, Verdict }
+
+pub fn mixing_time(setup: Setup) -> Text { "{(F64(setup.mixing_tenths) / 10.0).to_fixed(1)} s" }
 
 // It's empty while the balls are flying, so as not to hide them.
 pub fn caption(hall: Hall, id: MachineId) -> Text {

@@ -1,0 +1,43 @@
+// The record of experiments. One that was given up is kept too, since showing only those that found
+// something would be a bias of its own.
+import fields
+import ./chamber { Blower, Tube }
+import ./loading { Loading }
+import ./setup { Setup }
+import ./trial { Trial }
+import ./wording
+
+pub data Entry { number: Int, mixing: Text, heavy: Text, build: Text, draws: Int, verdict: Text }
+pub Entry is fields.Fields
+
+// An experiment is written down once it has had its first look.
+pub fn with_entry(entries: [Entry], setup: Setup, tested: Trial) -> List<Entry> {
+  if tested.looks.is_empty() { return entries }
+  entry = Entry {
+    number: entries.size + 1,
+    mixing: wording.mixing_time(setup),
+    heavy: heavy_balls(setup),
+    build: build(setup),
+    draws: tested.tally.draws,
+    verdict: wording.headline(tested.verdict()),
+  }
+
+  [entry] + entries
+}
+
+fn heavy_balls(setup: Setup) -> Text {
+  if setup.heavy.is_empty() { return "None" }
+  "{setup.heavy.map(number => "{number}").join(", ")} (+{setup.extra_percent}%)"
+}
+
+fn build(setup: Setup) -> Text {
+  var changes = List<Text>()
+  if setup.loading != Loading.in_order() { changes.push("reordered") }
+  if setup.blower != (Blower {}) { changes.push("blower moved") }
+  if setup.tube != (Tube {}) { changes.push("tube moved") }
+  if not setup.baffles.is_empty() {
+    changes.push(setup.baffles.size.with_noun("baffle", "baffles"))
+  }
+
+  if changes.is_empty() { "standard" } else { changes.join(", ") }
+}

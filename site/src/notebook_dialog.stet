@@ -1,0 +1,32 @@
+// A table of the experiments so far, for comparing how many draws each took to catch.
+import extra/data_table { column }
+import widgets/dialog
+import ./notebook { Entry }
+
+pub view NotebookDialog(entries: List<Entry>, on.close) {
+  live columns = [
+    column("number", "No.", width: 64, numeric: true),
+    column("mixing", "Mixing", width: 110),
+    column("heavy", "Heavy balls", width: 160),
+    column("build", "Build", width: 230),
+    column("draws", "Draws", width: 84, numeric: true),
+    column("verdict", "Verdict", width: 240),
+  ]
+  live table = data_table.table(entries, entry => "{entry.number}", @columns, is_paged: false)
+
+  <dialog.Dialog class="notebook" aria-label="Notebook" on.close={on.close()}>
+    <div class="stack">
+      <h2>"Notebook"</h2>
+      <data_table.Table
+        table={@table}
+        label="Experiments"
+        empty="An experiment is written down here once it has 200 draws."
+        style.max-height="55vh"
+      />
+      <p class="muted">
+        "Run a fair machine often enough, and one of these will report bias by luck."
+      </p>
+      <button class="primary" on.click={on.close()}>"Close"</button>
+    </div>
+  </dialog.Dialog>
+}
