@@ -4,15 +4,32 @@
 :root { --font-size: 14px; --font-heading: "Iowan Old Style", Palatino, Georgia, serif; }
 body { margin: 0; background: #080b18; }
 
-main { display: grid; grid-template-columns: 272px 1fr; height: 100dvh; }
-.stage { position: relative; display: grid; grid-template: 1fr clamp(220px, 31%, 340px) / 1fr 320px; min-width: 0; }
+/* The look's grays are tinted to match the night blue that the GPU paints. */
+main {
+  --background: #0d1122; --card: #121831; --popover: #121831; --border: #262f52;
+  --secondary: #1d2545; --muted: #1d2545; --accent: #2a345e; --muted-foreground: #a3abc9;
+  display: grid; grid-template-columns: 272px 1fr; height: 100dvh; min-height: 560px;
+}
+
+.stage {
+  position: relative; min-width: 0;
+  display: grid; grid-template: 1fr clamp(220px, 31%, 340px) / 1fr clamp(290px, 30%, 360px);
+}
 .stage > * { position: relative; }
 .stage > canvas { position: absolute; inset: 0; width: 100%; height: 100%; }
+
 #hall { grid-column: 1 / -1; }
-#hall > .alert { position: absolute; inset: 40% 20% auto; }
 #hall.over-copy { cursor: zoom-in; }
+#hall > .alert { position: absolute; inset: 40% 20% auto; }
 .caption {
   position: absolute; margin: 0; translate: -50% -5.6em; white-space: nowrap; pointer-events: none;
   font-family: var(--font-heading); color: #ecc985; text-shadow: 0 0 6px #080b18;
 }
+
 dialog.notebook { width: min(950px, 94vw); max-width: none; }
+
+/* A narrow window scrolls, with the stage between the title and the controls. */
+@media (max-width: 960px) {
+  main { grid-template-columns: minmax(0, 1fr); gap: 12px; height: auto; }
+  .stage { order: -1; grid-template: min(125vw, 62dvh) 240px 220px / minmax(0, 1fr); padding-bottom: 12px; }
+}

@@ -318,3 +318,13 @@ test "the notebook lists each experiment that had a look, with the setup that it
     "1 6.0 s None standard 241 No bias found yet",
   ]
 }
+
+test "on a phone the page doesn't spill sideways, and the machines are still drawn" {
+  set_time_limit(2m)
+  tab = open_page()
+  tab.resize(390, 800)
+  draw_after(tab, 300ms)
+  expect not tab.overflows_horizontally(css("html"))
+  expect hue_of(looking.color_in_seat(tab, looking.seat_of(tab, 0), 0.52, 0.105)) == :pink
+  expect tab.bounding_box(css("#chart")).width > 340.0
+}

@@ -1,4 +1,4 @@
-.chart-panel { display: grid; grid-template-rows: auto 1fr auto; gap: 6px; padding: 0 16px 10px; min-width: 0; }
+.chart-panel { container-type: inline-size; display: grid; grid-template-rows: auto 1fr auto; gap: 6px; padding: 0 16px 10px; min-width: 0; }
 header { display: flex; align-items: center; gap: 12px; }
 h2 { margin: 0; font-size: 1.25rem; white-space: nowrap; font-variant-numeric: tabular-nums lining-nums; }
 header small { flex: 1; min-width: 0; text-align: end; line-height: 1.2; }
@@ -11,3 +11,9 @@ header small { flex: 1; min-width: 0; text-align: end; line-height: 1.2; }
 .shares li { flex: 1; display: flex; flex-wrap: wrap; align-items: center; justify-content: center; gap: 2px; }
 .shares span { margin-inline-start: 4px; white-space: nowrap; }
 .shares b { color: var(--foreground); font-variant-numeric: tabular-nums; }
+
+@container (max-width: 520px) {
+  header { flex-wrap: wrap; justify-content: space-between; gap: 2px; }
+  header small { order: 1; flex-basis: 100%; text-align: start; }
+  .shares span { flex-basis: 100%; margin: 0; text-align: center; }
+}

@@ -14,7 +14,13 @@ pub view ChartPanel(tally: Tally, loaded: Loading) {
   <section class="chart-panel" aria-label="Chart">
     <header>
       <h2>{tally.draws.with_noun("draw", "draws")}</h2>
-      <small class="muted">"The line is a fair share, and the band is the usual wobble."</small>
+      <small class="muted">
+        if tally.draws == 0 {
+          "Each machine's winner will land here."
+        } else {
+          "The line is a fair share, and the band is the usual wobble."
+        }
+      </small>
       <div class="segmented" role="group" aria-label="Order of the chart">
         <OrderButton order={:by_number} label="By number"/>
         <OrderButton order={:by_start} label="By start"/>

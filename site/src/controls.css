@@ -1,5 +1,5 @@
 aside {
-  display: flex; flex-direction: column; gap: 12px; padding: 16px; overflow-y: auto;
+  display: flex; flex-direction: column; gap: 10px; padding: 14px 16px 0; overflow-y: auto;
   border-inline-end: 1px solid #1e2542; background: #0d1122;
 }
 h1 { margin: 0 0 4px; font-size: 1.7rem; line-height: 1.15; color: #ecc985; }
@@ -8,7 +8,7 @@ aside :global(p) { margin: 0; font-size: 0.88rem; line-height: 1.4; color: var(-
 aside :global(section), footer { display: grid; gap: 8px; }
 aside :global([role="tablist"]) { flex: none; }
 .jobs { display: grid; gap: 12px; margin: 0; padding: 0; }
-footer { margin-top: auto; }
+footer { position: sticky; bottom: 0; margin-top: auto; padding: 8px 0 12px; background: #0d1122; }
 footer .segmented { display: flex; }
 footer .segmented button { flex: 1; }
 
@@ -26,3 +26,11 @@ input[type="range"] { width: 100%; margin: 0; }
 .balls { display: grid; grid-template-columns: repeat(5, 1fr); justify-items: center; gap: 5px; }
 .balls button { display: grid; width: auto; padding: 0; border-radius: 50%; }
 .balls [aria-pressed="true"] { box-shadow: 0 0 0 2px #0d1122, 0 0 0 3.5px white; }
+
+@media (max-width: 960px) {
+  aside { display: contents; }
+  aside > :global(*) { margin-inline: 16px; }
+  hgroup { order: -2; margin-top: 12px; }
+  footer { position: static; }
+  .jobs { margin-inline: 16px; }
+}

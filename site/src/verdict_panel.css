@@ -31,3 +31,7 @@ li small { font-size: 10px; line-height: var(--labels); color: var(--muted-foreg
   border-bottom: 1px dashed rgb(255 255 255 / 60%);
   font-size: 10px; line-height: 14px; text-align: end;
 }
+
+@media (max-width: 960px) {
+  .verdict { margin: 0 16px; }
+}
