@@ -328,3 +328,16 @@ test "on a phone the page doesn't spill sideways, and the machines are still dra
   expect hue_of(looking.color_in_seat(tab, looking.seat_of(tab, 0), 0.52, 0.105)) == :pink
   expect tab.bounding_box(css("#chart")).width > 340.0
 }
+
+test "the picture comes back even if the GPU was replaced while the tab was hidden" {
+  set_time_limit(2m)
+  tab = open_page()
+  tab.click("Pause")
+  wait(300ms)
+  tab.hide()
+  tab.lose_gpu()
+  wait(9s)
+  tab.show()
+  draw_after(tab, 300ms)
+  expect racked_hue(tab, 0, 0) == :violet
+}

@@ -8,12 +8,16 @@ import ./ball { ticks_per_second }
 import ./experiment { Experiment }
 import ./lab
 import ./layout { Area, Seat }
+import ./numerals
 import ./scene { Outlook, Scene, Stage }
 
 const most_work_per_frame = 25ms
 
 // This is none until the browser has answered.
 pub var has_gpu: Bool? = none
+
+// This is all that's kept on the GPU from one frame to the next, and is none while there's no GPU.
+var numerals_texture: graphics.Texture? = none
 
 // Where the machines are, once they have been drawn. The large seat comes first.
 pub var seats: List<Seat> = []
@@ -23,8 +27,9 @@ task find_gpu {
   loop {
     @has_gpu = await gpu.start()
     if @has_gpu == true {
+      @numerals_texture = numerals.create_texture()
       await gpu.lost()
-      @has_gpu = none
+      (@has_gpu, @numerals_texture) = (none, none)
     }
 
     await sleep(2s)
@@ -34,7 +39,7 @@ task find_gpu {
 // The experiment is kept on the CPU, so it only pauses while there's no GPU.
 pub fn play(canvas: HTMLCanvasElement) {
   var playback = Playback()
-  var scene: Scene? = none
+  var scene = Scene(measure_stage())
   var last_frame = await Window.next_frame()
   loop {
     now = await Window.next_frame()
@@ -42,23 +47,17 @@ pub fn play(canvas: HTMLCanvasElement) {
     // A hidden tab gets no frames, so the gap is limited.
     seconds = min((now - last_frame) / 1000.0, 0.25)
     last_frame = now
-    if @has_gpu != true {
-      scene = none
-      continue
-    }
+    texture = @numerals_texture else continue
 
     if playback.edition != lab.edition { playback = Playback() }
     if not lab.is_adjusting { playback.advance(seconds * lab.speed.factor) }
     lab.follow(playback.experiment)
 
     graphics.resize_to_display(canvas)
-    if scene is none { scene = Scene(measure_stage()) }
-    if edit scene is some(shown) {
-      shown.resize(measure_stage())
-      shown.fit_chart(playback.experiment.trial.tally, F32(seconds))
-      shown.draw(canvas, playback.experiment, outlook_at(now))
-      if @seats != shown.seats { @seats = shown.seats }
-    }
+    scene.resize(measure_stage())
+    scene.fit_chart(playback.experiment.trial.tally, F32(seconds))
+    scene.draw(canvas, playback.experiment, outlook_at(now), texture)
+    if @seats != scene.seats { @seats = scene.seats }
   }
 }
 

@@ -10,7 +10,6 @@ import ./layout { Area, Seat }
 import ./machines
 import ./marble { Kit }
 import ./numbers { Number }
-import ./numerals
 import ./paint
 import ./streak
 import ./tally { Tally }
@@ -23,17 +22,13 @@ pub data Stage { size: Vec2, hall: Area, chart: Area }
 // air, even though the blower is off.
 pub data Outlook { order: Order, watched: MachineId, spotlit: Number?, air_preview: F64? }
 
-// A scene holds a texture, so it has to be made again if the GPU is lost.
 pub type Scene {
   stage: Stage,
   pub readonly seats: List<Seat>,
-  numerals: Texture,
   chart_capacity: F32 = chart.least_capacity,
 }
 
-pub fn Scene.new(stage: Stage) -> Scene {
-  Scene { stage, seats: layout.seats_in(stage.hall), numerals: numerals.create_texture() }
-}
+pub fn Scene.new(stage: Stage) -> Scene { Scene { stage, seats: layout.seats_in(stage.hall) } }
 
 pub fn Scene.resize(edit self, stage: Stage) {
   if stage != @stage { (@stage, @seats) = (stage, layout.seats_in(stage.hall)) }
@@ -45,10 +40,16 @@ pub fn Scene.fit_chart(edit self, tally: Tally, seconds: F32) {
   @chart_capacity = max(eased, F32(tally.counts.max() else 0))
 }
 
-pub fn Scene.draw(self, canvas: HTMLCanvasElement, experiment: Experiment, outlook: Outlook) {
+pub fn Scene.draw(
+  self,
+  canvas: HTMLCanvasElement,
+  experiment: Experiment,
+  outlook: Outlook,
+  numerals: Texture,
+) {
   frame = Frame.new(canvas)
   hall = experiment.hall
-  kit = Kit(hall.rig.setup, outlook.spotlit, @numerals, @stage.size.y / F32(frame.height))
+  kit = Kit(hall.rig.setup, outlook.spotlit, numerals, @stage.size.y / F32(frame.height))
   piles = Chart { area: @stage.chart, capacity: @chart_capacity, order: outlook.order }
   large = @seats[0]
 
