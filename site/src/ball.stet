@@ -57,24 +57,25 @@ pub fn Ball.stay_in_chamber(edit self) {
 pub fn Ball.stay_in_chamber_or_tube(edit self, tube: Tube) {
   (along, across) = (tube.axis.dot(@at), tube.axis.cross(@at))
   lips_along = (1.0 - tube_half_width * tube_half_width).sqrt()
-  if along > lips_along and across.abs() < 2.0 * tube_half_width {
+  if along <= 0.0 or across.abs() >= tube_half_width {
+    @stay_in_chamber()
+  } else if along > lips_along {
     @stay_between_sides(tube)
-  } else if along > 0.0 and across.abs() < tube_half_width {
+  } else {
     for side in [-tube_half_width, tube_half_width] {
       @keep_from(tube.axis * lips_along + tube.axis.perpendicular() * side, ball_radius)
     }
-  } else {
-    @stay_in_chamber()
   }
 }
 
-// A drawn ball is shut in between the gate and the cup. Both are padded, so it doesn't bounce.
+// A drawn ball is shut in between the gate and the cup. Both are padded, so it settles in the
+// middle and doesn't bounce.
 pub fn Ball.stay_in_tube(edit self, tube: Tube) {
   @stay_between_sides(tube)
   along = tube.axis.dot(@at)
   allowed = along.clamp(1.0 + ball_radius + 0.001, chamber.cup_distance)
   if allowed != along {
-    @at += tube.axis * (allowed - along)
+    @at = (@at + tube.axis * (allowed - along)).mix(tube.axis * allowed, 0.1)
     @velocity = Point.zero()
   }
 }

@@ -49,3 +49,9 @@ test "a ball passes the wall only through the open tube" {
 
   expect has_entered == (is_open and x == 0.0)
 }
+
+test "a ball that's shoved into the wall beside the open tube doesn't slip in sideways" {
+  var ball = ball_at(0.2, -1.0, Point.zero())
+  ball.stay_in_chamber_or_tube(Tube {})
+  expect ball.at.length() < 0.9
+}

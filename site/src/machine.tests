@@ -65,7 +65,7 @@ test "the winner ends up in the cup, and the rest stay in the chamber" {
   rig = Rig(Setup {})
   machine = finished(rig, each(0..10))
   winner = machine.winner else panic("nothing was drawn")
-  expect (position_of(machine, winner) - vec2(0.0, -chamber.cup_distance)).length() < 0.04
+  expect (position_of(machine, winner) - vec2(0.0, -chamber.cup_distance)).length() < 0.005
   expect machine.balls.count(ball => ball.at.length() < 0.9) == ball_count - 1
 }
 
