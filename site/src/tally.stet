@@ -43,3 +43,13 @@ pub fn Tally.is_too_uneven(self) -> Bool {
 pub fn Tally.chi_square(self) -> F64 {
   if @draws == 0 { 0.0 } else { F64(@squared_gaps()) / F64(ball_count * @draws) }
 }
+
+// These two say what must never happen, without going by the formula. A perfectly even tally is
+// never accused, and a ball that has missed 1,000 draws in a row is never overlooked.
+pub proof fn even_wins_pass(tally: Tally) {
+  claim if tally.counts.all(wins => ball_count * wins == tally.draws) { not tally.is_too_uneven() }
+}
+
+pub proof fn a_ball_that_never_wins_fails(tally: Tally, number: Number) {
+  claim if tally.draws >= 1000 and tally.wins(number) == 0 { tally.is_too_uneven() }
+}
