@@ -54,6 +54,7 @@ fn Cabinet.color_at(self, point: Vec2, pixel_size: F32, fittings: Fittings) -> R
   var color = @paint_fuse(in_tube, pixel)
   color = @paint_blower(color, in_blower, pixel)
   color = @paint_globe(color, at, pixel)
+  color = @paint_rim(color, at, pixel)
   for bar in fittings.baffles.items() { color = paint_baffle(color, bar, at, pixel) }
   color = @paint_tube(color, in_tube, pixel)
   halo = exp((in_tube - vec2(cup_distance, 0)).length() * -9) * smoothstep(1.6, 1.4, at.length())
@@ -65,41 +66,36 @@ fn Cabinet.paint_fuse(self, in_tube: Vec2, pixel: F32) -> Rgba {
   way_round = abs(in_tube.y.atan2(-in_tube.x)) / F32(pi)
   ahead = @fuse * 0.94 - way_round
   line = coverage(abs(in_tube.length() - 1.085) - 0.007, pixel) * smoothstep(0, 0.004, ahead)
+  brightness = 0.22 + 0.78 * exp(-abs(ahead) * 14)
 
   // On a small copy it would only blur the rim.
-  over(
-    transparent,
-    glass,
-    line * (0.22 + 0.78 * exp(-abs(ahead) * 14)) * smoothstep(0.03, 0.015, pixel),
-  )
+  over(transparent, glass, line * brightness * smoothstep(0.03, 0.015, pixel))
 }
 
 fn Cabinet.paint_globe(self, below: Rgba, at: Vec2, pixel: F32) -> Rgba {
   distance = at.length()
   sheen = 0.006 + distance.powi(10) * 0.05 + @blowing * 0.008
   inside = ink + glass * sheen * (1 + at.y * 0.35) + @glow * (distance.powi(10) * 0.14)
-  globe = over(below, inside, coverage(distance - 1, pixel))
+  over(below, inside, coverage(distance - 1, pixel))
+}
 
+// The rim is brass, and takes on the winner's color.
+fn Cabinet.paint_rim(self, below: Rgba, at: Vec2, pixel: F32) -> Rgba {
   half_width = max(0.02, pixel * 0.5)
-  across = (distance - 1 - half_width) / half_width
+  across = (at.length() - 1 - half_width) / half_width
   gleam = 0.3
     + 0.55 * saturate(at.dot(vec2(-0.6, -0.8))).powi(3)
     + 0.25 * saturate(at.dot(vec2(0.6, 0.8))).powi(5)
-  rim = (brass * gleam * (1.15 - across * across * 0.6)).mix(
-    @glow,
-    saturate((@glow.r + @glow.g + @glow.b) * 0.6) * 0.75,
-  )
-  over(globe, rim, coverage((abs(across) - 1) * half_width, pixel))
+  metal = brass * gleam * (1.15 - across * across * 0.6)
+  tint = saturate((@glow.r + @glow.g + @glow.b) * 0.6) * 0.75
+  over(below, metal.mix(@glow, tint), coverage((abs(across) - 1) * half_width, pixel))
 }
 
 fn paint_baffle(below: Rgba, bar: Bar, at: Vec2, pixel: F32) -> Rgba {
   radius = max(F32(chamber.baffle_radius), pixel * 0.5)
   distance = paint.distance_to_line(at, bar.from, bar.to)
-  over(
-    below,
-    steel * (1 - 0.6 * saturate(distance / radius).powi(2)),
-    coverage(distance - radius, pixel),
-  )
+  metal = steel * (1 - 0.6 * saturate(distance / radius).powi(2))
+  over(below, metal, coverage(distance - radius, pixel))
 }
 
 // Here x runs out along the tube from the chamber's center.
@@ -107,13 +103,10 @@ fn Cabinet.paint_tube(self, below: Rgba, at: Vec2, pixel: F32) -> Rgba {
   bore = paint.distance_to_line(at, vec2(0.5, 0), vec2(cup_distance, 0)) - tube_half_width
   outside_chamber = coverage(0.99 - at.x, pixel)
   wall_width = max(0.009, pixel * 0.45)
-  var color =
-    over(below, ink * 0.6 + glass * (0.03 + @open * 0.08), coverage(bore, pixel) * outside_chamber)
-  color = over(
-    color,
-    glass * (0.35 + @open * 0.65),
-    coverage(abs(bore - wall_width) - wall_width, pixel) * outside_chamber,
-  )
+  hollow = coverage(bore, pixel) * outside_chamber
+  wall = coverage(abs(bore - wall_width) - wall_width, pixel) * outside_chamber
+  var color = over(below, ink * 0.6 + glass * (0.03 + @open * 0.08), hollow)
+  color = over(color, glass * (0.35 + @open * 0.65), wall)
 
   // The gate lies across a brass collar, and leaves a gap in it while it's open.
   collar = distance_to_box(at - vec2(1.025, 0), vec2(0.032, tube_half_width + 0.055), 0.015)
@@ -126,11 +119,8 @@ fn Cabinet.paint_blower(self, below: Rgba, at: Vec2, pixel: F32) -> Rgba {
   from_hub = at - vec2(-0.22, 0)
   duct = distance_to_box(at - vec2(-0.02, 0), vec2(0.2, 0.115), 0.01)
   var color = over(below, brass * (0.42 - at.y * at.y * 22), coverage(duct, pixel))
-  color = over(
-    color,
-    brass * (0.55 + from_hub.dot(vec2(1.2, -1))),
-    coverage(from_hub.length() - 0.165, pixel),
-  )
+  housing = brass * (0.55 + from_hub.dot(vec2(1.2, -1)))
+  color = over(color, housing, coverage(from_hub.length() - 0.165, pixel))
 
   blades = sin(from_hub.y.atan2(from_hub.x) * 5 + from_hub.length() * 22 + @fan_turn)
   fan = ink.mix(steel.mix(glass * 1.3, @blowing), smoothstep(-0.2, 0.4, blades) * 0.55)

@@ -19,14 +19,6 @@ aside :global(.buttons button) { flex: 1; padding-inline: 6px; }
 .lessons [aria-pressed="true"] { color: #11142a; background: #ecc985; }
 aside .question { min-height: 2.8em; font-style: italic; color: #d5d9ea; }
 
-label > span { display: flex; justify-content: space-between; width: 100%; }
-output { color: #ecc985; font-variant-numeric: tabular-nums; }
-input[type="range"] { width: 100%; margin: 0; }
-
-.balls { display: grid; grid-template-columns: repeat(5, 1fr); justify-items: center; gap: 5px; }
-.balls button { display: grid; width: auto; padding: 0; border-radius: 50%; }
-.balls [aria-pressed="true"] { box-shadow: 0 0 0 2px #0d1122, 0 0 0 3.5px white; }
-
 @media (max-width: 960px) {
   aside { display: contents; }
   aside > :global(*) { margin-inline: 16px; }

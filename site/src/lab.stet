@@ -76,7 +76,7 @@ pub var spotlit: Number? = none
 
 pub fn set_speed(wanted: Speed) { @speed = wanted }
 
-// The machine in this seat changes places with the large one, so the first machine may have moved.
+// Each seat has its own machine, except that the watched one has lent its seat to the first.
 pub fn watch_seat(seat: MachineId) {
   if seat != 0 {
     @watched = if seat == @watched { 0 } else { seat }
