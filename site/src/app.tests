@@ -97,6 +97,10 @@ test "the first round's draws fly to the chart, and pile up in their own colors"
   most = wins.find(wins.max() else 0) else panic("there are no columns")
   least = wins.find(wins.min() else 0) else panic("there are no columns")
   expect looking.pile_height(tab, most) > looking.pile_height(tab, least) * 1.5
+
+  // The line is at 241 / 20 wins. A pile's top row may be only partly filled.
+  pixels_per_win = looking.fair_line_height(tab) / 12.05
+  expect (looking.pile_height(tab, most) / pixels_per_win - F64(wins[most])).abs() < 3.0
 }
 
 test "the page says there are too few draws until the first look" {
@@ -340,4 +344,9 @@ test "the picture comes back even if the GPU was replaced while the tab was hidd
   tab.show()
   draw_after(tab, 300ms)
   expect racked_hue(tab, 0, 0) == :violet
+}
+
+test "pressing things at random never breaks the page" {
+  set_time_limit(3m)
+  open_page().run_random_steps(40)
 }

@@ -19,6 +19,11 @@ view Handle(grip: Grip, seat: Seat) {
   var drag: Drag? = none
   live at = seat.point(grip.position(lab.chosen))
 
+  // Another button may open a menu, and then its release is never heard.
+  fn take_hold(event: PointerEvent) {
+    if event.button == 0 { @drag = Drag { start: pointer_of(event), setup: lab.chosen } }
+  }
+
   fn follow(event: PointerEvent) {
     began = @drag else return
     if pointer_of(event) == began.start { return }
@@ -39,7 +44,7 @@ view Handle(grip: Grip, seat: Seat) {
     style.left="{@at.x}px"
     style.top="{@at.y}px"
     style.font-size="{seat.radius}px"
-    on.pointerdown={@drag = Drag { start: pointer_of(event), setup: lab.chosen }}
+    on.pointerdown={take_hold(event)}
     on.pointermove={follow(event)}
     on.pointerup={let_go()}
     on.pointercancel={let_go()}

@@ -125,3 +125,12 @@ pub fn drag_in_large_machine(tab: BrowserTab, from: (F64, F64), to: (F64, F64)) 
   tab.pointer_down()
   tab.point_at(css("main"), to_x, to_y)
 }
+
+// How many pixels above the chart's floor its white line is. It's read between two columns.
+pub fn fair_line_height(tab: BrowserTab) -> F64 {
+  for height in 35..150 {
+    if hue_in_column(tab, 0, F64(height), offset: 0.5) == :gray { return F64(height) - 34.0 }
+  }
+
+  panic("the chart has no line")
+}
