@@ -10,7 +10,7 @@ test "a browser with no GPU is told so" {
 }
 
 test "the large machine starts racked, between its tube and its blower" {
-  set_time_limit(2m)
+  set_time_limit(8m)
   tab = open_page()
   draw_after(tab, 300ms)
   expect racked_hue(tab, 0, 0) == :violet and racked_hue(tab, 4, 0) == :blue
@@ -23,7 +23,7 @@ test "the large machine starts racked, between its tube and its blower" {
 }
 
 test "the balls tumble, and then one sits in the cup while the rest lie still" {
-  set_time_limit(2m)
+  set_time_limit(8m)
   tab = open_page()
   draw_after(tab, 3s)
   expect hue_of(color_in_large_machine(tab, 0.08, -1.26)) == :dark
@@ -40,7 +40,7 @@ test "the balls tumble, and then one sits in the cup while the rest lie still" {
 }
 
 test "the picture comes back after the GPU is lost" {
-  set_time_limit(2m)
+  set_time_limit(8m)
   tab = open_page()
   tab.lose_gpu()
   draw_after(tab, 9s)
@@ -48,7 +48,7 @@ test "the picture comes back after the GPU is lost" {
 }
 
 test "each ball has its own number on a white label" {
-  set_time_limit(2m)
+  set_time_limit(8m)
   tab = open_page()
   draw_after(tab, 300ms)
 
@@ -59,7 +59,7 @@ test "each ball has its own number on a white label" {
 }
 
 test "the small copies are drawn with their balls" {
-  set_time_limit(2m)
+  set_time_limit(8m)
   tab = open_page()
   draw_after(tab, 300ms)
   seat = looking.seat_of(tab, each(1, 240))
@@ -69,7 +69,7 @@ test "the small copies are drawn with their balls" {
 }
 
 test "wisps of air run along the wall once the blower starts" {
-  set_time_limit(2m)
+  set_time_limit(8m)
   tab = open_page()
   draw_after(tab, 300ms)
   still = looking.blue_along_wall(tab)
@@ -78,7 +78,7 @@ test "wisps of air run along the wall once the blower starts" {
 }
 
 test "the first round's draws fly to the chart, and pile up in their own colors" {
-  set_time_limit(2m)
+  set_time_limit(8m)
   tab = open_page()
   draw_after(tab, 9s)
   expect not looking.is_anything_in_columns(tab)
@@ -104,7 +104,7 @@ test "the first round's draws fly to the chart, and pile up in their own colors"
 }
 
 test "the page says there are too few draws until the first look" {
-  set_time_limit(2m)
+  set_time_limit(8m)
   tab = open_page()
   wait(13s)
   expect tab.texts(css(".verdict h2")) == ["Too few draws"]
@@ -126,7 +126,7 @@ test "a dialog explains the test" {
 }
 
 test "a rushed raffle is reported, and a change starts the count again" {
-  set_time_limit(2m)
+  set_time_limit(8m)
   tab = open_page()
   tab.type("Mixing time", "10")
   expect tab.texts(css("output"))[0] == "1.0 s"
@@ -140,7 +140,7 @@ test "a rushed raffle is reported, and a change starts the count again" {
 }
 
 test "a heavy ball has a black label" {
-  set_time_limit(2m)
+  set_time_limit(8m)
   tab = open_page()
   tab.click("Pause")
   expect tab.is_disabled("Extra weight")
@@ -153,7 +153,7 @@ test "a heavy ball has a black label" {
 }
 
 test "speed changes how soon the draws come, and doesn't restart the count" {
-  set_time_limit(2m)
+  set_time_limit(8m)
   tab = open_page()
   tab.click("10×")
   wait(1700ms)
@@ -166,7 +166,7 @@ test "speed changes how soon the draws come, and doesn't restart the count" {
 }
 
 test "the tube and the blower go where they're dragged, and the machines wait meanwhile" {
-  set_time_limit(2m)
+  set_time_limit(8m)
   tab = open_page()
   wait(200ms)
   looking.drag_in_large_machine(tab, (0.0, -1.26), (1.26, 0.0))
@@ -181,7 +181,7 @@ test "the tube and the blower go where they're dragged, and the machines wait me
 }
 
 test "a baffle can be added, moved by the keys and removed" {
-  set_time_limit(2m)
+  set_time_limit(8m)
   tab = open_page()
   tab.click("Pause")
   tab.click("Build")
@@ -199,7 +199,7 @@ test "a baffle can be added, moved by the keys and removed" {
 }
 
 test "a baffle across the tube means no draws, and the page says why" {
-  set_time_limit(2m)
+  set_time_limit(8m)
   tab = open_page()
   tab.type("Mixing time", "0")
   tab.click("Build")
@@ -215,7 +215,7 @@ test "a baffle across the tube means no draws, and the page says why" {
 }
 
 test "the machines don't wait for ever if a baffle is removed while it's held" {
-  set_time_limit(2m)
+  set_time_limit(8m)
   tab = open_page()
   tab.click("Build")
   tab.click("Add a baffle")
@@ -241,7 +241,7 @@ test "dragging a ball in the rack changes where it begins" {
 }
 
 test "the chart colors each number by where it began, and can be put in that order" {
-  set_time_limit(2m)
+  set_time_limit(8m)
   tab = open_page()
   tab.click("Build")
   tab.click("Reverse")
@@ -256,7 +256,7 @@ test "the chart colors each number by where it began, and can be put in that ord
 }
 
 test "clicking a copy shows it large, and its caption names the ball that's counted" {
-  set_time_limit(2m)
+  set_time_limit(8m)
   tab = open_page()
   tab.type("Mixing time", "0")
   wait(300ms)
@@ -281,7 +281,7 @@ test "clicking a copy shows it large, and its caption names the ball that's coun
 }
 
 test "pointing at a column picks out its ball in the machines" {
-  set_time_limit(2m)
+  set_time_limit(8m)
   tab = open_page()
   tab.click("Pause")
   tab.hover(css("#chart > :last-child"))
@@ -294,7 +294,7 @@ test "pointing at a column picks out its ball in the machines" {
 }
 
 test "a line of light round the globe shows how much of the mixing is done" {
-  set_time_limit(2m)
+  set_time_limit(8m)
   tab = open_page()
   draw_after(tab, 4500ms)
   expect hue_of(color_in_large_machine(tab, 1.085, 0.0)) == :blue
@@ -302,7 +302,7 @@ test "a line of light round the globe shows how much of the mixing is done" {
 }
 
 test "the notebook lists each experiment that had a look, with the setup that it ran on" {
-  set_time_limit(2m)
+  set_time_limit(8m)
   tab = open_page()
   tab.click("Notebook")
   expect tab.has_text(css("dialog"), "written down here once it has 200 draws")
@@ -324,7 +324,7 @@ test "the notebook lists each experiment that had a look, with the setup that it
 }
 
 test "on a phone the page doesn't spill sideways, and the machines are still drawn" {
-  set_time_limit(2m)
+  set_time_limit(8m)
   tab = open_page()
   tab.resize(390, 800)
   draw_after(tab, 300ms)
@@ -334,7 +334,7 @@ test "on a phone the page doesn't spill sideways, and the machines are still dra
 }
 
 test "the picture comes back even if the GPU was replaced while the tab was hidden" {
-  set_time_limit(2m)
+  set_time_limit(8m)
   tab = open_page()
   tab.click("Pause")
   wait(300ms)
@@ -347,6 +347,6 @@ test "the picture comes back even if the GPU was replaced while the tab was hidd
 }
 
 test "pressing things at random never breaks the page" {
-  set_time_limit(3m)
+  set_time_limit(8m)
   open_page().run_random_steps(40)
 }

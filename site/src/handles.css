@@ -13,4 +13,4 @@
 
 .outer { width: 0.44em; height: 0.44em; }
 .outer::after { position: absolute; inset: 0; width: auto; height: auto; border: 1.5px dashed #ecc985; background: none; opacity: 0.45; }
-.aim::after { width: 18px; height: 18px; border: 1.5px dashed #9fc4ff; background: none; opacity: 0.7; }
+.aim::after { border-color: #9fc4ff; box-shadow: 0 0 0 2px rgb(17 20 42 / 60%); }

@@ -6,9 +6,9 @@ import ./notebook { Entry }
 pub view NotebookDialog(entries: List<Entry>, on.close) {
   live columns = [
     column("number", "No.", width: 64, numeric: true),
-    column("mixing", "Mixing", width: 110),
+    column("mixing", "Mixing", width: 136),
     column("heavy", "Heavy balls", width: 160),
-    column("build", "Build", width: 230),
+    column("build", "Build", width: 204),
     column("draws", "Draws", width: 84, numeric: true),
     column("verdict", "Verdict", width: 240),
   ]
