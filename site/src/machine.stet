@@ -2,10 +2,10 @@
 // ball is nudged a little. After that the same start always gives the same winner.
 import random
 import vectors { vec2 }
-import ./ball { Ball }
+import ./ball { Ball, ticks_per_second }
 import ./chamber { Point, Tube, ball_radius }
 import ./numbers { Number, ball_count }
-import ./rig { Rig }
+import ./rig { Rig, racked_ticks }
 
 // A ball starts at most this far from its spot along each axis, which is about 2% of its width.
 pub const largest_nudge = 0.004
@@ -52,7 +52,7 @@ pub fn Machine.is_blowing(self, rig: Rig) -> Bool {
 pub fn Machine.step(edit self, rig: Rig) {
   // A ball is drawn only by being inside the tube, and only after the whole mixing time.
   claim if old @winner is none and @winner is some(number) {
-    old @tick >= rig.opening_tick()
+    (old @tick - racked_ticks) * 10 >= rig.setup.mixing_tenths * ticks_per_second
       and any ball in @balls { ball.number == number and rig.setup.tube.holds(ball.at) }
   }
 
