@@ -56,6 +56,7 @@ test "each ball has its own number on a white label" {
   expect hue_of(color_in_large_machine(tab, -0.44, 0.765)) == :dark
   expect hue_of(color_in_large_machine(tab, -0.44, 0.325 - 0.008)) == :gray
   expect hue_of(color_in_large_machine(tab, -0.44 + 0.045, 0.765)) == :gray
+  expect not looking.has_two_digits(tab, 3, 1) and looking.has_two_digits(tab, 4, 1)
 }
 
 test "the small copies are drawn with their balls" {
@@ -209,7 +210,14 @@ test "a baffle across the tube means no draws, and the page says why" {
   tab.pointer_up()
   looking.drag_in_large_machine(tab, (-0.7, -0.15), (-0.45, -0.85))
   tab.pointer_up()
-  wait(8s)
+  draw_after(tab, 300ms)
+  expect hue_of(color_in_large_machine(tab, 0.0, -1.03)) == :yellow
+
+  // The brass gate has opened.
+  draw_after(tab, 1700ms)
+  expect hue_of(color_in_large_machine(tab, 0.0, -1.03)) != :yellow
+
+  wait(6s)
   expect tab.is_visible("No ball found the tube in 241 of 241 runs.")
   expect tab.is_visible("0 draws") and tab.is_visible("Too few draws")
 }
@@ -349,4 +357,26 @@ test "the picture comes back even if the GPU was replaced while the tab was hidd
 test "pressing things at random never breaks the page" {
   set_time_limit(8m)
   open_page().run_random_steps(40)
+}
+
+test "a draw falls into its own number's column" {
+  set_time_limit(8m)
+  tab = open_page()
+
+  // With no mixing, ball 18 nearly always wins.
+  tab.type("Mixing time", "0")
+  draw_after(tab, 4800ms)
+  expect tab.is_visible("0 draws")
+  expect looking.is_anything_in_column(tab, 17) and not looking.is_anything_in_column(tab, 2)
+}
+
+test "the air is shown while a part is held, though the balls stay racked" {
+  set_time_limit(8m)
+  tab = open_page()
+  draw_after(tab, 300ms)
+  still = looking.blue_along_wall(tab)
+  looking.drag_in_large_machine(tab, (0.0, 0.45), (0.02, 0.45))
+  draw_after(tab, 2s)
+  expect looking.blue_along_wall(tab) > still + 60
+  expect tab.texts(css(".caption")) == ["Machine 1 is loaded"]
 }

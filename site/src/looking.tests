@@ -108,13 +108,17 @@ pub fn pile_height(tab: BrowserTab, column: Int) -> F64 {
 }
 
 pub fn is_anything_in_columns(tab: BrowserTab) -> Bool {
-  for height in 45..125 by 16 {
-    for column in 0..20 {
-      if hue_in_column(tab, column, F64(height)) != :dark { return true }
-    }
-  }
+  List.filled_by(20, column => column).any(column => is_anything_in_column(tab, column))
+}
 
-  false
+pub fn is_anything_in_column(tab: BrowserTab, column: Int) -> Bool {
+  [45.0, 61.0, 77.0, 93.0, 109.0].any(height => hue_in_column(tab, column, height) != :dark)
+}
+
+// Whether a racked ball's label has ink further to the right than a single digit reaches.
+pub fn has_two_digits(tab: BrowserTab, column: Int, row: Int) -> Bool {
+  (x, y) = (F64(column - 2) * 0.22, 0.765 - F64(row) * 0.22)
+  [0.034, 0.039, 0.044].any(right => hue_of(color_in_large_machine(tab, x + right, y)) == :dark)
 }
 
 // Takes hold of the large machine at one point, and drags to another without letting go.
