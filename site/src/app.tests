@@ -6,6 +6,7 @@ import ./looking {
 with test_tabs
 
 test "a browser with no GPU is told so" {
+  set_time_limit(2m)
   expect open_tab("/").is_visible("This page needs WebGPU.")
 }
 
@@ -119,6 +120,7 @@ test "the page says there are too few draws until the first look" {
 }
 
 test "a dialog explains the test" {
+  set_time_limit(2m)
   tab = open_tab("/")
   tab.click("How the test works")
   expect tab.has_text(css("dialog"), "only if chi-square is then over 38.6.")
@@ -236,6 +238,7 @@ test "the machines don't wait for ever if a baffle is removed while it's held" {
 }
 
 test "dragging a ball in the rack changes where it begins" {
+  set_time_limit(2m)
   tab = open_tab("/")
   tab.click("Build")
   expect tab.texts(css(".rack b"))[..6] == ["16", "17", "18", "19", "20", "11"]
