@@ -10,10 +10,17 @@ const gravity = 6.0
 const drag = 1.8
 const bounciness = 0.88
 
-// This keeps a ball from passing through a baffle between one tick and the next.
+// This keeps a ball from flying past the middle of a baffle between one tick and the next.
 const top_speed = 7.0
 
-pub data Ball { number: Number, mass: F64, at: Point, velocity: Point = Point.zero() }
+// `came_from` is where the ball was before its latest move.
+pub data Ball {
+  number: Number,
+  mass: F64,
+  at: Point,
+  velocity: Point = Point.zero(),
+  came_from: Point = Point.zero(),
+}
 
 // The air pushes every ball equally hard, so it moves a heavy one less.
 pub fn Ball.fly(edit self, wind: Point) {
@@ -22,8 +29,12 @@ pub fn Ball.fly(edit self, wind: Point) {
     @velocity *= top_speed / @velocity.length()
   }
 
+  @came_from = @at
   @at += @velocity * tick_seconds
 }
+
+// Undoes the latest move, and leaves the ball at rest.
+pub fn Ball.go_back(edit self) { (@at, @velocity) = (@came_from, Point.zero()) }
 
 // If two balls overlap, this parts them and bounces them off each other.
 pub fn collide(edit a: Ball, edit b: Ball) {

@@ -39,6 +39,27 @@ test "a ball is only in the tube once all of it is past the wall" {
   expect not tube.holds(vec2(0.0, 1.2))
 }
 
+// Whether two lines cross, by solving for where they meet in whole numbers.
+fn do_cross(a: (Int, Int), b: (Int, Int), c: (Int, Int), d: (Int, Int)) -> Bool {
+  whole = (b.0 - a.0) * (d.1 - c.1) - (b.1 - a.1) * (d.0 - c.0)
+  along_first = (c.0 - a.0) * (d.1 - c.1) - (c.1 - a.1) * (d.0 - c.0)
+  along_second = (c.0 - a.0) * (b.1 - a.1) - (c.1 - a.1) * (b.0 - a.0)
+  [along_first, along_second].all(part => 0 < part * whole < whole * whole)
+}
+
+fn point_of(cell: (Int, Int)) -> Point { vec2(F64(cell.0), F64(cell.1)) / 4.0 }
+
+test "a baffle separates two points just when the line between them crosses it" {
+  cells = List.filled_by(16, k => (k % 4 - 2, k / 4 - 3))
+  (from, to) = (cells[each(0..16)], cells[each(0, 6, 11)])
+  baffle = Baffle { from: point_of(from), to: point_of(to) }
+  for a in cells {
+    for b in cells {
+      expect baffle.separates(point_of(a), point_of(b)) == do_cross(from, to, a, b)
+    }
+  }
+}
+
 test "the nearest point of a baffle stops at its ends" {
   baffle = Baffle { from: vec2(0.0, -0.5), to: vec2(0.4, -0.5) }
   expect is_near(baffle.nearest_to(vec2(0.1, 0.0)), vec2(0.1, -0.5))

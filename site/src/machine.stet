@@ -87,7 +87,15 @@ fn tumble(edit balls: [Ball], rig: Rig, doings: Doings) {
 
   sort_across(edit balls)
   collide_neighbors(edit balls)
-  for edit ball in balls { confine(edit ball, rig, doings) }
+  for edit ball in balls {
+    confine(edit ball, rig, doings)
+    if not is_way_clear(ball, rig) { ball.go_back() }
+  }
+}
+
+// Surfaces push a ball one at a time, so in a tight corner one of them can push it through another.
+fn is_way_clear(ball: Ball, rig: Rig) -> Bool {
+  not rig.setup.baffles.any(baffle => baffle.separates(ball.came_from, ball.at))
 }
 
 fn wind_on(ball: Ball, rig: Rig, doings: Doings) -> Point {

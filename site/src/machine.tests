@@ -1,4 +1,4 @@
-import ./chamber { Baffle }
+import ./chamber { Baffle, Blower }
 import ./setup { Setup }
 
 fn started(rig: Rig, seed: Int) -> Machine {
@@ -35,6 +35,10 @@ fn random_setup(seed: Int) -> Setup {
   }
 
   setup
+}
+
+fn bar(from_x: F64, from_y: F64, to_x: F64, to_y: F64) -> Baffle {
+  Baffle { from: vec2(from_x, from_y), to: vec2(to_x, to_y) }
 }
 
 fn random_point(edit rng: random.Rng) -> Point { vec2(rng.normal(), rng.normal()) }
@@ -82,17 +86,59 @@ test "the numbers are only paint, so repainting them leaves the same place winni
   expect finished(Rig(repainted), seed).winner == repainted.loading.numbers[plain_winner - 1]
 }
 
-test "in any setup, no ball jumps or gets out except by the tube" (seed: u32) {
-  rig = Rig(random_setup(seed))
+fn expect_lawful_run(rig: Rig, seed: Int) {
   tube = rig.setup.tube
   var machine = started(rig, seed)
   for _ in 0..rig.run_ticks() {
     before = copy machine
     machine.step(rig)
     for ball in machine.balls {
+      from = position_of(before, ball.number)
       is_in_bore = 0.0 < tube.axis.dot(ball.at) < 1.27 and tube.axis.cross(ball.at).abs() < 0.135
       expect ball.at.length() < 0.8951 or (is_in_bore and before.tick >= rig.opening_tick())
-      expect (ball.at - position_of(before, ball.number)).length() < 3.0 * ball_radius
+      expect (ball.at - from).length() < 3.0 * ball_radius
+      expect not rig.setup.baffles.any(baffle => baffle.separates(from, ball.at))
     }
   }
+}
+
+test "in any setup, no ball jumps, crosses a baffle or gets out except by the tube" (seed: u32) {
+  expect_lawful_run(Rig(random_setup(seed)), seed)
+}
+
+test "a ball that's blown into a wedge isn't squeezed through a baffle" {
+  wedged = each(
+    Setup {
+      blower: Blower { bearing: 0.37, aim: -1.04 },
+      baffles: [bar(-0.84, -0.48, -0.81, -0.04), bar(-0.19, -0.04, -0.89, -0.14)],
+    },
+    Setup {
+      blower: Blower { aim: 1.04 },
+      baffles: [
+        bar(0.0, -0.04, 0.82, -0.23),
+        bar(0.62, -0.74, 0.82, -0.33),
+        bar(-0.77, -0.47, 0.27, -0.18),
+        bar(0.57, -0.04, -0.14, -0.63),
+      ],
+    },
+  )
+
+  expect_lawful_run(Rig(wedged), each(0..5))
+}
+
+test "balls bounce off a baffle and don't sink into it, whichever of the four it is" {
+  // The other three are out of the way, by the wall.
+  var baffles = List.filled(chamber.max_baffles, bar(0.96, -0.04, 0.95, -0.1))
+  baffle = bar(-0.2, -0.1, 0.15, -0.25)
+  baffles[each(0..chamber.max_baffles)] = baffle
+  rig = Rig(Setup { baffles })
+  var machine = started(rig, 1), nearest = 1.0
+  for _ in 0..rig.run_ticks() {
+    machine.step(rig)
+    for ball in machine.balls {
+      nearest = min(nearest, (ball.at - baffle.nearest_to(ball.at)).length())
+    }
+  }
+
+  expect (nearest - ball_radius - chamber.baffle_radius).abs() < 1e-9
 }
