@@ -24,13 +24,15 @@ pub data Ball {
 
 // The air pushes every ball equally hard, so it moves a heavy one less.
 pub fn Ball.fly(edit self, wind: Point) {
-  @velocity += ((wind - @velocity) * (drag / @mass) + vec2(0.0, gravity)) * tick_seconds
+  // Changing the points in place spares the browser new ones for every ball on every tick.
+  gain = ((wind - @velocity) * (drag / @mass) + vec2(0.0, gravity)) * tick_seconds
+  (@velocity.x, @velocity.y) = (@velocity.x + gain.x, @velocity.y + gain.y)
   if @velocity.length_squared() > top_speed * top_speed {
     @velocity *= top_speed / @velocity.length()
   }
 
-  @came_from = @at
-  @at += @velocity * tick_seconds
+  (@came_from.x, @came_from.y) = (@at.x, @at.y)
+  (@at.x, @at.y) = (@at.x + @velocity.x * tick_seconds, @at.y + @velocity.y * tick_seconds)
 }
 
 // Undoes the latest move, and leaves the ball at rest.
@@ -54,6 +56,8 @@ pub fn collide(edit a: Ball, edit b: Ball) {
 }
 
 pub fn Ball.avoid(edit self, baffle: Baffle) {
+  // Most balls are well below it, which is quicker to see than how far away it is.
+  if @at.y > max(baffle.from.y, baffle.to.y) + 2.0 * ball_radius { return }
   @keep_from(baffle.nearest_to(@at), ball_radius + chamber.baffle_radius)
 }
 

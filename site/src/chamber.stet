@@ -8,6 +8,8 @@ pub type Point = vectors.Vec2<F64>
 
 pub const ball_radius = 0.105
 
+pub fn is_within_wall(at: Point) -> Bool { at.length_squared() <= 1.0 }
+
 // ## The rack
 
 pub const rack_pitch = 0.22
@@ -54,15 +56,49 @@ pub const cup_distance = 1.26
 const widest_tube_angle = pi * 0.53
 
 // The tube leads straight out through the wall, along the unit vector `axis`.
-pub data Tube { axis: Point = vec2(0.0, -1.0) }
+pub data Tube { axis: Point = vec2(0.0, -1.0) } where (axis.length_squared() - 1.0).abs() <= 1e-9
 
 pub fn Tube.move_toward(edit self, target: Point) {
   @axis = from_top(target.x.atan2(-target.y).clamp(-widest_tube_angle, widest_tube_angle))
 }
 
+// Whether a point is in the tube, or in the straight lane that leads to it from the chamber's
+// center. A line between two such points can only pass the wall at the tube's mouth.
+pub fn Tube.is_in_line_with(self, at: Point) -> Bool {
+  @axis.dot(at) > 0.0 and @axis.cross(at).abs() <= tube_half_width
+}
+
 // Whether a ball whose center is here has wholly left the chamber and is inside the tube.
 pub fn Tube.holds(self, at: Point) -> Bool {
-  @axis.dot(at) >= 1.0 + ball_radius and @axis.cross(at).abs() <= tube_half_width
+  claim if result { @is_in_line_with(at) }
+  claim if result and at.x.abs() <= 3.0 and at.y.abs() <= 3.0 {
+    at.length_squared() >= 1.104 * 1.104
+  }
+
+  prove if at.x.abs() <= 3.0 and at.y.abs() <= 3.0 {
+    @axis.x.abs() <= 1.001 and @axis.y.abs() <= 1.001
+  }
+
+  prove if at.x.abs() <= 3.0 and at.y.abs() <= 3.0 {
+    (@axis.dot(at) * @axis.dot(at) + @axis.cross(at) * @axis.cross(at) - at.length_squared()).abs()
+      <= 1e-6
+  }
+
+  @axis.dot(at) >= 1.0 + ball_radius and @is_in_line_with(at)
+}
+
+// This finds a point as a person would, by going `out` along the tube and then `aside`. The tube
+// holds a ball that has cleared the wall between its sides, and no other, give or take a
+// thousandth.
+pub proof fn the_tube_is_where_it_points(tube: Tube, out: F64, aside: F64) {
+  require out.abs() <= 2.0, aside.abs() <= 2.0
+
+  spec (x, y) = (tube.axis.x, tube.axis.y)
+  spec at = Point { x: x * out - y * aside, y: y * out + x * aside }
+  claim if out >= 1.106 and aside.abs() <= 0.134 { tube.holds(at) }
+  claim if out <= 1.104 or aside.abs() >= 0.136 { not tube.holds(at) }
+  claim if out >= 0.001 and aside.abs() <= 0.134 { tube.is_in_line_with(at) }
+  claim if out <= -0.001 or aside.abs() >= 0.136 { not tube.is_in_line_with(at) }
 }
 
 // ## Baffles
@@ -84,9 +120,14 @@ pub fn Baffle.nearest_to(self, at: Point) -> Point {
 
 // Whether the straight line from `a` to `b` crosses the baffle.
 pub fn Baffle.separates(self, a: Point, b: Point) -> Bool {
-  (span, path) = (@to - @from, b - a)
-  span.cross(a - @from) * span.cross(b - @from) < 0.0
-    and path.cross(@from - a) * path.cross(@to - a) < 0.0
+  side_of(a, @from, @to) * side_of(b, @from, @to) < 0.0
+    and side_of(@from, a, b) * side_of(@to, a, b) < 0.0
+}
+
+// Its sign says which side of a line a point is on. It's asked for every ball on every tick, so it
+// makes no vectors.
+fn side_of(at: Point, from: Point, to: Point) -> F64 {
+  (to.x - from.x) * (at.y - from.y) - (to.y - from.y) * (at.x - from.x)
 }
 
 // The nearest place to `target` where the end of a baffle may go.

@@ -4,8 +4,10 @@ import random
 import vectors { vec2 }
 import ./ball { Ball, ticks_per_second }
 import ./chamber { Point, Tube, ball_radius }
+import ./loading { Place }
 import ./numbers { Number, ball_count }
 import ./rig { Rig, racked_ticks }
+import ./setup { Setup }
 
 // A ball starts at most this far from its spot along each axis, which is about 2% of its width.
 pub const largest_nudge = 0.004
@@ -22,11 +24,24 @@ spec fn has_each_number_once(balls: [Ball]) -> Bool {
     and every number: Number { balls.map(ball => ball.number).count_of(number) == 1 }
 }
 
+spec fn is_racked(ball: Ball, place: Place, setup: Setup) -> Bool {
+  spot = chamber.rack_spot(place)
+  ball.number == setup.loading.numbers[place]
+    and identical(ball.mass, setup.mass_of(ball.number))
+    and (ball.at.x - spot.x).abs() <= 0.005
+    and (ball.at.y - spot.y).abs() <= 0.005
+    and ball.at.length_squared() <= 0.8
+}
+
 pub fn Machine.new(rig: Rig, edit rng: random.Rng) -> Machine {
   claim result.winner is none and result.tick == 0
 
+  // The balls start inside the chamber, in the order of loading and with their own weights.
+  claim every place, ball in result.balls { is_racked(ball, place, rig.setup) }
+
   var balls = List<Ball>()
   for place, number in rig.setup.loading.numbers {
+    invariant every at, ball in balls { is_racked(ball, at, rig.setup) }
     invariant balls.map(ball => ball.number) == rig.setup.loading.numbers[..place]
 
     nudge = vec2(rng.float() * 2.0 - 1.0, rng.float() * 2.0 - 1.0) * largest_nudge
@@ -42,6 +57,10 @@ pub fn Machine.new(rig: Rig, edit rng: random.Rng) -> Machine {
 
 // The gate shuts behind the first ball, and the blower stops with it.
 pub fn Machine.is_gate_open(self, rig: Rig) -> Bool {
+  // It opens when the mixing time is up, and waits two and a half seconds for a ball.
+  spec late_by = (@tick - racked_ticks) * 10 - rig.setup.mixing_tenths * ticks_per_second
+  claim result == (@winner is none and 0 <= late_by < 25 * ticks_per_second)
+
   @winner is none and rig.phase_at(@tick) == :drawing
 }
 
@@ -64,6 +83,19 @@ pub fn Machine.step(edit self, rig: Rig) {
   claim old @winner is none or @winner == old @winner
   claim @tick == old @tick + 1
 
+  // No ball crosses a baffle, or passes the wall except through the mouth of the open tube.
+  claim every ball in @balls {
+    any before in old @balls {
+      before.number == ball.number
+        and is_lawful_move(
+          before.at,
+          ball.at,
+          rig.setup,
+          old @is_gate_open(rig) or old @winner == ball.number,
+        )
+    }
+  }
+
   doings = Doings {
     seconds: F64(@tick) * ball.tick_seconds,
     is_blowing: @is_blowing(rig),
@@ -79,23 +111,70 @@ pub fn Machine.step(edit self, rig: Rig) {
   @tick += 1
 }
 
+spec fn is_lawful_move(from: Point, to: Point, setup: Setup, may_use_tube: Bool) -> Bool {
+  is_through_mouth =
+    may_use_tube and setup.tube.is_in_line_with(from) and setup.tube.is_in_line_with(to)
+  identical(from, to)
+    or ((to.length_squared() <= 1.0 or is_through_mouth)
+      and every baffle in setup.baffles { not baffle.separates(from, to) })
+}
+
 // What the machine is doing to its balls during one tick.
 data Doings { seconds: F64, is_blowing: Bool, is_gate_open: Bool, winner: Number? }
 
 fn tumble(edit balls: [Ball], rig: Rig, doings: Doings) {
+  claim is_permutation(balls.map(ball => ball.number), old balls.map(ball => ball.number))
+  claim every ball in balls { came_from_among(ball, old balls) }
+  claim every ball in balls {
+    is_lawful_move(
+      ball.came_from,
+      ball.at,
+      rig.setup,
+      doings.is_gate_open or doings.winner == ball.number,
+    )
+  }
+
   for edit ball in balls { ball.fly(wind_on(ball, rig, doings)) }
+  prove every ball in balls { came_from_among(ball, old balls) }
 
   sort_across(edit balls)
+  prove every ball in balls { came_from_among(ball, old balls) }
   collide_neighbors(edit balls)
-  for edit ball in balls {
-    confine(edit ball, rig, doings)
-    if not is_way_clear(ball, rig) { ball.go_back() }
+  prove every ball in balls { came_from_among(ball, old balls) }
+  for edit ball in balls { finish_move(edit ball, rig, doings) }
+}
+
+spec fn came_from_among(ball: Ball, earlier: [Ball]) -> Bool {
+  any before in earlier {
+    before.number == ball.number and identical(before.at, ball.came_from)
   }
 }
 
+fn finish_move(edit ball: Ball, rig: Rig, doings: Doings) {
+  claim ball.number == old ball.number and identical(ball.came_from, old ball.came_from)
+  claim is_lawful_move(
+    ball.came_from,
+    ball.at,
+    rig.setup,
+    doings.is_gate_open or doings.winner == ball.number,
+  )
+
+  confine(edit ball, rig, doings)
+  if not is_way_clear(ball, rig, doings) { ball.go_back() }
+}
+
 // Surfaces push a ball one at a time, so in a tight corner one of them can push it through another.
-fn is_way_clear(ball: Ball, rig: Rig) -> Bool {
-  not rig.setup.baffles.any(baffle => baffle.separates(ball.came_from, ball.at))
+fn is_way_clear(ball: Ball, rig: Rig, doings: Doings) -> Bool {
+  for baffle in rig.setup.baffles {
+    if baffle.separates(ball.came_from, ball.at) { return false }
+  }
+
+  if chamber.is_within_wall(ball.at) { return true }
+
+  tube = rig.setup.tube
+  (doings.is_gate_open or doings.winner == ball.number)
+    and tube.is_in_line_with(ball.came_from)
+    and tube.is_in_line_with(ball.at)
 }
 
 fn wind_on(ball: Ball, rig: Rig, doings: Doings) -> Point {
@@ -126,6 +205,7 @@ fn collide_neighbors(edit balls: [Ball]) {
   for left in 0..balls.size {
     for right in left + 1..balls.size {
       if balls[right].at.x - balls[left].at.x > 2.0 * ball_radius { break }
+      if (balls[right].at.y - balls[left].at.y).abs() > 2.0 * ball_radius { continue }
       ball.collide(edit balls[..right][left], edit balls[right])
     }
   }

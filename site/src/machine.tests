@@ -1,5 +1,4 @@
 import ./chamber { Baffle, Blower }
-import ./setup { Setup }
 
 fn started(rig: Rig, seed: Int) -> Machine {
   var rng = random.new(seed)
@@ -84,6 +83,24 @@ test "the numbers are only paint, so repainting them leaves the same place winni
   repainted.loading = repainted.loading.shuffled(seed)
   plain_winner = finished(Rig(Setup {}), seed).winner else panic("nothing was drawn")
   expect finished(Rig(repainted), seed).winner == repainted.loading.numbers[plain_winner - 1]
+}
+
+test "repainting leaves the same place winning in any setup, if the weights stay put" (seed: u32) {
+  setup = random_setup(seed)
+  loading = setup.loading.shuffled(Int(seed) + 1)
+  heavy = setup.heavy.map(number => loading.numbers[setup.loading.place_of(number)])
+  winner = finished(Rig(setup), seed).winner
+  repainted_winner = finished(Rig(Setup { ..setup, loading, heavy }), seed).winner
+  expect repainted_winner.map(number => loading.place_of(number))
+    == winner.map(number => setup.loading.place_of(number))
+}
+
+test "a ball that's pushed right through the wall into the open tube is put back" {
+  (from, at) = (vec2(0.2, -0.87), vec2(0.02, -1.12))
+  var ball = Ball { number: 1, mass: 1.0, at, came_from: from }
+  doings = Doings { seconds: 7.0, is_blowing: true, is_gate_open: true, winner: none }
+  finish_move(edit ball, Rig(Setup {}), doings)
+  expect ball.at == from
 }
 
 fn expect_lawful_run(rig: Rig, seed: Int) {
