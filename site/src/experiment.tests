@@ -1,5 +1,6 @@
 import vectors { vec2 }
 import ./chamber { Baffle }
+import ./loading { Loading }
 
 fn after_runs(setup: Setup, runs: Int) -> Experiment {
   var experiment = Experiment(setup, 1)
@@ -33,7 +34,8 @@ test "with the tube blocked, runs end but there are always too few draws" {
 }
 
 test "what's counted is what the machines drew" {
-  var experiment = after_runs(Setup { mixing_tenths: 20 }, 0), winners = List<Number>()
+  loading = each(Loading.in_order(), Loading.in_order().shuffled(3))
+  var experiment = after_runs(Setup { loading, mixing_tenths: 20 }, 0), winners = List<Number>()
   while experiment.runs < 100 {
     experiment.step()
     if experiment.runs > winners.size {
@@ -45,4 +47,26 @@ test "what's counted is what the machines drew" {
   for number in 1..=numbers.ball_count {
     expect experiment.trial.tally.wins(number) == winners.count(winner => winner == number)
   }
+}
+
+test "the ball that's counted is the one in the tube, and not the place where it began" {
+  // With no mixing, the ball in the middle of the top row nearly always wins. Here that's ball 3.
+  var experiment = Experiment(Setup { loading: Loading.in_order().reversed(), mixing_tenths: 0 }, 1)
+  while experiment.trial.tally.draws == 0 { experiment.step() }
+  expect experiment.trial.tally.wins(3) == 1
+
+  last = experiment.flights.last() else panic("no draw is in flight")
+  in_tube = experiment.hall.machines[last.machine].balls.filter(ball => ball.at.y < -1.1)
+  expect in_tube.map(ball => ball.number) == [last.number]
+}
+
+fn first_tally(seed: Int) -> Tally {
+  var experiment = Experiment(Setup { mixing_tenths: 20 }, seed)
+  while experiment.trial.tally.draws < 100 { experiment.step() }
+  experiment.trial.tally
+}
+
+test "the seed decides the draws" {
+  expect first_tally(1) == first_tally(1)
+  expect first_tally(1) != first_tally(2)
 }

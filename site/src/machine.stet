@@ -24,6 +24,14 @@ spec fn has_each_number_once(balls: [Ball]) -> Bool {
     and every number: Number { balls.map(ball => ball.number).count_of(number) == 1 }
 }
 
+// No ball is ever lost, and none is out of the chamber or drawn until the mixing is over.
+pub spec fn Machine.is_intact(self, rig: Rig) -> Bool {
+  has_opened = @tick > rig.opening_tick()
+  (has_opened or @winner is none) and every ball in @balls {
+    ball.at.length_squared() <= 1.0 or (has_opened and rig.setup.tube.is_in_line_with(ball.at))
+  }
+}
+
 spec fn is_racked(ball: Ball, place: Place, setup: Setup) -> Bool {
   spot = chamber.rack_spot(place)
   ball.number == setup.loading.numbers[place]
@@ -35,6 +43,7 @@ spec fn is_racked(ball: Ball, place: Place, setup: Setup) -> Bool {
 
 pub fn Machine.new(rig: Rig, edit rng: random.Rng) -> Machine {
   claim result.winner is none and result.tick == 0
+  claim result.is_intact(rig)
 
   // The balls start inside the chamber, in the order of loading and with their own weights.
   claim every place, ball in result.balls { is_racked(ball, place, rig.setup) }
@@ -82,6 +91,7 @@ pub fn Machine.step(edit self, rig: Rig) {
 
   claim old @winner is none or @winner == old @winner
   claim @tick == old @tick + 1
+  claim if old @is_intact(rig) { @is_intact(rig) }
 
   // No ball crosses a baffle, or passes the wall except through the mouth of the open tube.
   claim every ball in @balls {

@@ -17,7 +17,11 @@ const suction_speed = 12.0
 
 pub type Rig { pub readonly setup: Setup, pub readonly air: Air }
 
-pub fn Rig.new(setup: Setup) -> Rig { Rig { setup, air: Air(setup.blower, setup.baffles) } }
+pub fn Rig.new(setup: Setup) -> Rig {
+  claim identical(result.setup, setup)
+
+  Rig { setup, air: Air(setup.blower, setup.baffles) }
+}
 
 pub fn Rig.opening_tick(self) -> Int { racked_ticks + @setup.mixing_tenths * ticks_per_second / 10 }
 
