@@ -111,12 +111,29 @@ test "the page says there are too few draws until the first look" {
   wait(13s)
   expect tab.texts(css(".verdict h2")) == ["Too few draws"]
   expect tab.count(css(".ladder b")) == 0 and tab.texts(css(".next")) == ["200"]
+  expect tab.texts(css(".verdict:not(.biased, .passing) .explanation"))
+    == ["The first look comes at 200 draws. Until then, the test says nothing either way."]
 
   wait(4s)
   expect tab.texts(css(".verdict h2")) == ["No bias found yet"]
   expect tab.count(css(".ladder b")) == 1 and tab.texts(css(".next")) == ["400"]
   expect tab.texts(css(".ladder small"))
     == ["200", "400", "700", "1k", "1.5k", "2k", "3k", "5k", "7k", "10k"]
+}
+
+test "a machine that passes all ten looks is told so, and isn't called fair" {
+  set_time_limit(8m)
+  tab = open_page()
+  tab.click("10×")
+  wait(40s)
+  expect tab.texts(css(".verdict h2")) == ["No bias found yet"]
+    and tab.texts(css(".next")) == ["10k"]
+  expect tab.has_text(css(".explanation"), "The look at 7,000 draws passed.")
+
+  wait(6s)
+  expect tab.texts(css(".verdict.passing h2")) == ["No bias found"]
+  expect tab.has_text(css(".explanation"), "All ten looks passed. That isn't proof")
+  expect tab.count(css(".ladder b")) == 10 and tab.count(css(".ladder .failed, .next")) == 0
 }
 
 test "a dialog explains the test" {
@@ -136,6 +153,7 @@ test "a rushed raffle is reported, and a change starts the count again" {
   wait(11s)
   expect tab.texts(css(".verdict h2")) == ["Bias found at 200 draws"]
   expect tab.count(css(".ladder .failed")) == 1 and tab.count(css(".next")) == 0
+  expect tab.has_text(css(".verdict.biased .explanation"), "Chi-square reached ")
 
   tab.click("Make ball 7 heavy")
   wait(1s)

@@ -12,6 +12,15 @@ pub Entry is fields.Fields
 
 // An experiment is written down once it has had its first look.
 pub fn with_entry(entries: [Entry], setup: Setup, tested: Trial) -> List<Entry> {
+  claim if tested.tally.draws < 200 {
+    result == entries
+  } else {
+    result.size == entries.size + 1
+      and result[1..] == entries
+      and result[0].draws == tested.tally.draws
+      and result[0].verdict == wording.headline(tested)
+  }
+
   if tested.looks.is_empty() { return entries }
   entry = Entry {
     number: entries.size + 1,
@@ -19,7 +28,7 @@ pub fn with_entry(entries: [Entry], setup: Setup, tested: Trial) -> List<Entry> 
     heavy: heavy_balls(setup),
     build: build(setup),
     draws: tested.tally.draws,
-    verdict: wording.headline(tested.verdict()),
+    verdict: wording.headline(tested),
   }
 
   [entry] + entries

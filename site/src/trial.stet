@@ -7,6 +7,10 @@ import ./tally { Tally }
 // The numbers of draws at which the tally is looked at.
 pub const plan: [Int; _] = [200, 400, 700, 1000, 1500, 2000, 3000, 5000, 7000, 10_000]
 
+pub proof fn the_plan_is_as_announced() {
+  claim plan[..] == [200, 400, 700, 1000, 1500, 2000, 3000, 5000, 7000, 10_000]
+}
+
 // A case that holds a number was reached at the look after that many draws.
 pub type Verdict = too_few_draws | nothing_yet(Int) | biased(Int) | nothing_found(Int)
 
@@ -20,6 +24,10 @@ pub type Trial { pub readonly tally: Tally, pub readonly looks: List<Tally> }
   claim has_failed(@looks) or @looks.size == plan.size or @tally.draws < plan[@looks.size]
 
 fn has_failed(looks: [Tally]) -> Bool { looks.last() is some(look) and look.is_too_uneven() }
+
+pub spec fn Trial.has_failed_look(self) -> Bool {
+  any look in @looks { look.is_too_uneven() }
+}
 
 pub fn Trial.new() -> Trial {
   claim result.tally.draws == 0 and result.looks.is_empty()
@@ -54,8 +62,10 @@ pub fn Trial.verdict(self) -> Verdict {
     plan.has(draws) and any look in @looks { look.draws == draws and look.is_too_uneven() }
   }
 
-  // A machine is never cleared before all of the planned draws are in.
+  // A machine is never cleared before all of the planned draws are in, and ten passes do clear it.
   claim if result is :nothing_found(_) { @tally.draws >= 10_000 }
+  claim (result is :nothing_found(_)) == (@looks.size == 10 and not @has_failed_look())
+  claim if @tally.draws >= 10_000 { result is :biased(_) | :nothing_found(_) }
 
   look = @looks.last() else return :too_few_draws
   if look.is_too_uneven() {

@@ -16,7 +16,7 @@ pub view VerdictPanel(tested: Trial, runs: Int, empty_runs: Int) {
     aria-label="Verdict"
   >
     <header>
-      <h2 role="status">{wording.headline(@verdict)}</h2>
+      <h2 role="status">{wording.headline(tested)}</h2>
       <button
         class="ghost icon small"
         aria-label="How the test works"

@@ -4,7 +4,7 @@ import ./hall { Hall, MachineId }
 import ./numbers { Number, ball_count }
 import ./setup { Setup }
 import ./tally { Tally }
-import ./trial { Trial, Verdict }
+import ./trial { Trial }
 
 pub fn mixing_time(setup: Setup) -> Text { "{(F64(setup.mixing_tenths) / 10.0).to_fixed(1)} s" }
 
@@ -19,8 +19,18 @@ pub fn caption(hall: Hall, id: MachineId) -> Text {
   }
 }
 
-pub fn headline(verdict: Verdict) -> Text {
-  match verdict {
+pub fn headline(tested: Trial) -> Text {
+  claim result.starts_with("Bias found") == tested.has_failed_look()
+  claim (result == "Too few draws") == (tested.tally.draws < 200)
+  claim (result == "No bias found yet")
+    == (200 <= tested.tally.draws < 10_000 and not tested.has_failed_look())
+  claim (result == "No bias found")
+    == (tested.tally.draws >= 10_000 and not tested.has_failed_look())
+  claim every look in tested.looks {
+    if look.is_too_uneven() { result == "Bias found at {look.draws.with_commas()} draws" }
+  }
+
+  match tested.verdict() {
     :too_few_draws => "Too few draws"
     :nothing_yet(_) => "No bias found yet"
     :biased(draws) => "Bias found at {draws.with_commas()} draws"
@@ -29,6 +39,16 @@ pub fn headline(verdict: Verdict) -> Text {
 }
 
 pub fn explanation(tested: Trial) -> Text {
+  claim if tested.has_failed_look() {
+    result.starts_with("Chi-square reached ")
+  } else if tested.tally.draws < 200 {
+    result.starts_with("The first look comes at ")
+  } else if tested.tally.draws < 10_000 {
+    result.starts_with("The look at ")
+  } else {
+    result.starts_with("All ten looks passed. That isn't proof")
+  }
+
   look = tested.looks.last()
     else return "The first look comes at {trial.plan[0]} draws. Until then, the test says nothing either way."
   edge = "{trial.smallest_visible_edge(look.draws).to_fixed(1)} times its share"
@@ -48,6 +68,10 @@ fn evidence(look: Tally) -> Text {
 }
 
 fn furthest_from_share(look: Tally) -> Number {
+  claim every other: Number {
+    (20 * look.wins(other) - look.draws).abs() <= (20 * look.wins(result) - look.draws).abs()
+  }
+
   var furthest: Number = 1
   for number in 2..=ball_count {
     if gap(look, number) > gap(look, furthest) { furthest = number }
