@@ -284,6 +284,33 @@ test "the chart colors each number by where it began, and can be put in that ord
   expect tab.name_of(css("#chart > :first-child")) == "Ball 20, from row 1: 0 wins"
 }
 
+test "the rows' shares follow the loading order, and each column has its own ball's wins" {
+  set_time_limit(8m)
+  tab = open_page()
+  expect tab.texts(css(".shares b")) == ["–", "–", "–", "–"]
+  tab.click("Rushed")
+  tab.click("Build")
+  tab.click("Reverse")
+  tab.click("10×")
+  wait(1300ms)
+  tab.click("Pause")
+  wins = looking.wins_by_column(tab)
+  expect wins.sum() == 241
+
+  // Balls 16 to 20 are now in the bottom row.
+  shares = [15, 10, 5, 0].map(first => (F64(wins[first..first + 5].sum()) / 2.41).to_fixed(0))
+  expect shares != shares.reversed()
+  expect tab.texts(css(".shares li")) == [
+    "Bottom row {shares[0]}%",
+    "Second {shares[1]}%",
+    "Third {shares[2]}%",
+    "Top row {shares[3]}%",
+  ]
+
+  tab.click("By start")
+  expect looking.wins_by_column(tab) == wins.reversed()
+}
+
 test "clicking a copy shows it large, and its caption names the ball that's counted" {
   set_time_limit(8m)
   tab = open_page()

@@ -3,6 +3,7 @@ import ./chart { Order }
 import ./lab
 import ./loading { Loading, columns }
 import ./numbers { Number }
+import ./shares { Row }
 import ./swatch { Swatch }
 import ./tally { Tally }
 
@@ -59,11 +60,10 @@ view OrderButton(order: Order, label: Str) {
 
 fn describe(number: Number, tally: Tally, loaded: Loading) -> Text {
   wins = tally.wins(number).with_noun("win", "wins")
-  "Ball {number}, from row {loaded.place_of(number) / columns + 1}: {wins}"
+  "Ball {number}, from row {shares.row_of(number, loaded) + 1}: {wins}"
 }
 
-fn share_of_row(row: Int, tally: Tally, loaded: Loading) -> Text {
-  if tally.draws == 0 { return "–" }
-  wins = loaded.numbers[row * columns..(row + 1) * columns].sum(number => tally.wins(number))
-  "{(100.0 * F64(wins) / F64(tally.draws)).to_fixed(0)}%"
+fn share_of_row(row: Row, tally: Tally, loaded: Loading) -> Text {
+  percent = shares.percent_from(row, tally, loaded) else return "–"
+  "{percent}%"
 }
