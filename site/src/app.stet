@@ -8,7 +8,11 @@ import ./handles { Handles }
 import ./lab
 import ./layout
 import ./player
+import ./seeds { RandomSeeds, Seeds }
 import ./verdict_panel { VerdictPanel }
+import ./watching
+
+with Seeds = RandomSeeds {}
 
 view Page() {
   <main class="dark">
@@ -36,7 +40,9 @@ view Hall() {
     role="presentation"
     class.over-copy={@is_over_copy}
     on.pointermove={@is_over_copy = seat_under(event) is some(1..)}
-    on.click={if event.target_is_self and seat_under(event) is some(seat) { lab.watch_seat(seat) }}
+    on.click={
+      if event.target_is_self and seat_under(event) is some(seat) { watching.watch_seat(seat) }
+    }
   >
     if player.seats.first() is some(large) {
       <p

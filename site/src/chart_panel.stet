@@ -6,11 +6,16 @@ import ./numbers { Number }
 import ./shares { Row }
 import ./swatch { Swatch }
 import ./tally { Tally }
+import ./watching
 
 const row_names: [Str; _] = ["Bottom row", "Second", "Third", "Top row"]
 
 pub view ChartPanel(tally: Tally, loaded: Loading) {
-  live numbers = if lab.chart_order == :by_start { loaded.numbers } else { loaded.numbers.sorted() }
+  live numbers = if watching.chart_order == :by_start {
+    loaded.numbers
+  } else {
+    loaded.numbers.sorted()
+  }
 
   <section class="chart-panel" aria-label="Chart">
     <header>
@@ -34,8 +39,8 @@ pub view ChartPanel(tally: Tally, loaded: Loading) {
           role="img"
           aria-label={words}
           data-tip={words}
-          on.pointerenter={lab.spotlight(number)}
-          on.pointerleave={lab.spotlight(none)}
+          on.pointerenter={watching.spotlight(number)}
+          on.pointerleave={watching.spotlight(none)}
         ></div>
       }
     </div>
@@ -53,7 +58,13 @@ pub view ChartPanel(tally: Tally, loaded: Loading) {
 }
 
 view OrderButton(order: Order, label: Str) {
-  <button class="small" aria-pressed={lab.chart_order == order} on.click={lab.order_chart(order)}>
+  claim lab.start_over never called
+
+  <button
+    class="small"
+    aria-pressed={watching.chart_order == order}
+    on.click={watching.order_chart(order)}
+  >
     {label}
   </button>
 }

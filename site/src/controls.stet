@@ -2,10 +2,11 @@
 import icons { Icon }
 import widgets/tabs
 import ./building { Building }
-import ./lab { Speed }
+import ./lab
 import ./lessons { Lesson }
 import ./notebook_dialog { NotebookDialog }
 import ./tampering { Tampering }
+import ./watching { Speed }
 
 table Job | label: Str {
   tamper  | "Tamper"
@@ -41,13 +42,7 @@ pub view Controls() {
       }
     </tabs.Panel>
     <footer>
-      <div class="segmented" role="group" aria-label="Speed">
-        for speed in Speed.all {
-          <button class="small" aria-pressed={lab.speed == speed} on.click={lab.set_speed(speed)}>
-            {speed.label}
-          </button>
-        }
-      </div>
+      <Speeds/>
       <div class="buttons">
         <button on.click={lab.start_over()}><Icon name={icons.rotate_ccw}/>"Run again"</button>
         <button on.click={@is_reading = true}><Icon name={icons.notebook_pen}/>"Notebook"</button>
@@ -57,6 +52,22 @@ pub view Controls() {
   if @is_reading {
     <NotebookDialog entries={lab.entries} on.close={@is_reading = false}/>
   }
+}
+
+view Speeds() {
+  claim lab.start_over never called
+
+  <div class="segmented" role="group" aria-label="Speed">
+    for speed in Speed.all {
+      <button
+        class="small"
+        aria-pressed={watching.speed == speed}
+        on.click={watching.set_speed(speed)}
+      >
+        {speed.label}
+      </button>
+    }
+  </div>
 }
 
 view Lessons() {

@@ -1,15 +1,11 @@
 // What the people at the page have chosen, and how their experiment is going.
-import ./chart { Order }
 import ./experiment { Experiment }
-import ./hall { MachineId }
 import ./lessons { Lesson }
 import ./notebook { Entry }
-import ./numbers { Number }
 import ./setup { Setup }
 import ./trial { Trial }
+import ./watching
 import ./wording
-
-// ## The experiment
 
 pub var chosen: Setup = Lesson.well_mixed.setup()
 
@@ -54,35 +50,5 @@ pub fn start_over() {
 pub fn follow(experiment: Experiment) {
   if @tested.tally.draws != experiment.trial.tally.draws { @tested = experiment.trial }
   (@runs, @empty_runs) = (experiment.runs, experiment.empty_runs)
-  @caption = wording.caption(experiment.hall, @watched)
+  @caption = wording.caption(experiment.hall, watching.watched)
 }
-
-// ## How it's watched, which can't affect the draws
-
-pub table Speed | label: Str | factor: F64 {
-  paused        | "Pause"    | 0.0
-  slow          | "¼×"       | 0.25
-  normal        | "1×"       | 1.0
-  fast          | "3×"       | 3.0
-  fastest       | "10×"      | 10.0
-}
-
-pub var speed = Speed.normal
-pub var chart_order = Order.by_number
-
-// The machine that's shown large, and a ball that's picked out in every machine.
-pub var watched: MachineId = 0
-pub var spotlit: Number? = none
-
-pub fn set_speed(wanted: Speed) { @speed = wanted }
-
-// Each seat has its own machine, except that the watched one has lent its seat to the first.
-pub fn watch_seat(seat: MachineId) {
-  if seat != 0 {
-    @watched = if seat == @watched { 0 } else { seat }
-  }
-}
-
-pub fn spotlight(number: Number?) { @spotlit = number }
-
-pub fn order_chart(order: Order) { @chart_order = order }

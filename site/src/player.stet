@@ -10,6 +10,8 @@ import ./lab
 import ./layout { Area, Seat }
 import ./numerals
 import ./scene { Outlook, Scene, Stage }
+import ./seeds { Seeds }
+import ./watching
 
 const most_work_per_frame = 25ms
 
@@ -50,7 +52,7 @@ pub fn play(canvas: HTMLCanvasElement) {
     texture = @numerals_texture else continue
 
     if playback.edition != lab.edition { playback = Playback() }
-    if not lab.is_adjusting { playback.advance(seconds * lab.speed.factor) }
+    if not lab.is_adjusting { playback.advance(seconds * watching.speed.factor) }
     lab.follow(playback.experiment)
 
     graphics.resize_to_display(canvas)
@@ -63,9 +65,9 @@ pub fn play(canvas: HTMLCanvasElement) {
 
 fn outlook_at(milliseconds: F64) -> Outlook {
   Outlook {
-    order: lab.chart_order,
-    watched: lab.watched,
-    spotlit: lab.spotlit,
+    order: watching.chart_order,
+    watched: watching.watched,
+    spotlit: watching.spotlit,
     air_preview: if lab.is_adjusting { milliseconds / 1000.0 } else { none },
   }
 }
@@ -74,7 +76,10 @@ fn outlook_at(milliseconds: F64) -> Outlook {
 type Playback { experiment: Experiment, edition: Int, ticks_due: F64 = 0.5 }
 
 fn Playback.new() -> Playback {
-  Playback { experiment: Experiment(lab.chosen, Random.below(1 << 48)), edition: lab.edition }
+  // Each experiment has a seed of its own, so running again gives new draws.
+  claim before Experiment.new(_, seed) { Seeds.next returned seed }
+
+  Playback { experiment: Experiment(lab.chosen, Seeds.next()), edition: lab.edition }
 }
 
 // Ticks are all the same length, so speed can't affect a draw. A computer that can't keep up just

@@ -1,0 +1,114 @@
+// These open the page, and check which of its controls start a new experiment and which don't.
+import test_tabs { BrowserTab, css, role, wait }
+import ./looking { open_page, wins_by_column }
+import ./seeds { Seeds }
+
+with test_tabs
+
+const seed = 77
+
+// With this the page's experiment is known, so a test can run the same one beside it.
+type KnownSeed {}
+
+KnownSeed is Seeds {
+  fn next(self) -> Int { seed }
+}
+
+fn wins_unwatched(setup: Setup, draws: Int) -> List<Int> {
+  var experiment = Experiment(setup, seed)
+  while experiment.trial.tally.draws < draws { experiment.step() }
+  experiment.trial.tally.counts.map(wins => Int(wins))
+}
+
+fn click_seat(tab: BrowserTab, id: Int) {
+  seat = looking.seat_of(tab, id)
+  tab.point_at(css("main"), F64(seat.center.x), F64(seat.center.y))
+  tab.pointer_down()
+  tab.pointer_up()
+}
+
+test "no way of watching changes the draws or the count" with Seeds = KnownSeed {} {
+  set_time_limit(8m)
+  tab = open_page()
+  tab.click("Rushed")
+  tab.click("10×")
+  wait(900ms)
+
+  // The count is part way through its first round, and has to carry on from there.
+  tab.click("Pause")
+  wins = wins_by_column(tab)
+  expect 0 < wins.sum() < 241
+  tab.click("By start")
+  tab.hover(css("#chart > :last-child"))
+  click_seat(tab, 100)
+  tab.click("Build")
+  tab.click("Rushed")
+  tab.resize(1100, 760)
+  wait(500ms)
+  expect wins_by_column(tab) == wins
+
+  for speed in ["¼×", "3×", "1×", "10×"] {
+    tab.click(speed)
+    tab.click("By number")
+    tab.hover(css("#chart > :first-child"))
+    wait(300ms)
+    click_seat(tab, 7)
+    tab.click("By start")
+    wait(300ms)
+  }
+
+  tab.click("Pause")
+  later_wins = wins_by_column(tab)
+  expect later_wins.sum() > 400
+  expect later_wins == wins_unwatched(Lesson.rushed.setup(), later_wins.sum())
+}
+
+test "running again gives new draws each time" {
+  set_time_limit(8m)
+  tab = open_page()
+  tab.click("Rushed")
+  tab.click("10×")
+  var seen = List<List<Int>>()
+  for _ in 0..3 {
+    wait(1300ms)
+    wins = wins_by_column(tab)
+    expect wins.sum() == 241 and not seen.has(wins)
+    seen.push(wins)
+    tab.click("Run again")
+  }
+}
+
+type Change = mixing | heavy_ball | extra_weight | loading | new_baffle | tube | blower | lesson
+
+fn make(change: Change, tab: BrowserTab) {
+  tab.click(if change is :loading | :new_baffle { "Build" } else { "Tamper" })
+  match change {
+    :mixing => tab.type("Mixing time", "1")
+    :heavy_ball => tab.click("Make ball 7 heavy")
+    :extra_weight => tab.type("Extra weight", "31")
+    :loading => tab.click("Shuffle")
+    :new_baffle => tab.click("Add a baffle")
+    :tube => tab.press_in(role(:button, "Move the exit tube"), "left")
+    :blower => {
+      looking.drag_in_large_machine(tab, (0.0, 1.22), (0.05, 1.22))
+      tab.pointer_up()
+    }
+    :lesson => tab.click("Rushed")
+  }
+}
+
+test "every kind of change to the machine starts the count again" {
+  set_time_limit(8m)
+  tab = open_page()
+  tab.type("Mixing time", "0")
+  tab.click("10×")
+  for change in Change.all {
+    wait(700ms)
+    expect not tab.is_visible("0 draws")
+
+    // A frame passes, in which the old experiment would bring its count back.
+    make(change, tab)
+    wait(200ms)
+    expect tab.is_visible("0 draws")
+  }
+}
