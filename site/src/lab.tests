@@ -20,6 +20,11 @@ fn wins_unwatched(setup: Setup, draws: Int) -> List<Int> {
   experiment.trial.tally.counts.map(wins => Int(wins))
 }
 
+fn chi_square_of(wins: [Int]) -> F64 {
+  share = F64(wins.sum()) / 20.0
+  wins.sum(count => (F64(count) - share) * (F64(count) - share) / share)
+}
+
 fn click_seat(tab: BrowserTab, id: Int) {
   seat = looking.seat_of(tab, id)
   tab.point_at(css("main"), F64(seat.center.x), F64(seat.center.y))
@@ -61,6 +66,26 @@ test "no way of watching changes the draws or the count" with Seeds = KnownSeed 
   later_wins = wins_by_column(tab)
   expect later_wins.sum() > 400
   expect later_wins == wins_unwatched(Lesson.rushed.setup(), later_wins.sum())
+}
+
+test "the page's figures are those of the machine that was chosen" with Seeds = KnownSeed {} {
+  set_time_limit(8m)
+  tab = open_page()
+  tab.click("Lopsided")
+  tab.click("Make ball 5 heavy")
+  tab.click("10×")
+
+  // Two rounds have landed, and the third has yet to report.
+  wait(2800ms)
+  tab.click("Pause")
+  setup = Setup { ..Lesson.lopsided.setup(), heavy: [5] }
+  wins = wins_by_column(tab)
+  expect 400 < wins.sum() < 482 and wins == wins_unwatched(setup, wins.sum())
+  expect tab.texts(css(".chart-panel h2")) == ["{wins.sum()} draws"]
+  expect tab.texts(css(".empty-runs"))
+    == ["No ball found the tube in {482 - wins.sum()} of 482 runs."]
+  expect tab.texts(css(".ladder b"))
+    == [200, 400].map(draws => chi_square_of(wins_unwatched(setup, draws)).to_fixed(0))
 }
 
 test "running again gives new draws each time" {

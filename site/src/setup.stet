@@ -20,10 +20,22 @@ pub data Setup {
 
 // An ordinary ball's mass is 1.
 pub fn Setup.mass_of(self, number: Number) -> F64 {
+  claim if @heavy.has(number) {
+    (result * 100.0 - F64(100 + @extra_percent)).abs() <= 1e-9
+  } else {
+    result == 1.0
+  }
+
   if @heavy.has(number) { 1.0 + F64(@extra_percent) / 100.0 } else { 1.0 }
 }
 
 pub fn Setup.with_weight(self, number: Number, is_heavy: Bool) -> Setup {
+  claim every ball: Number {
+    result.heavy.has(ball) == if ball == number { is_heavy } else { @heavy.has(ball) }
+  }
+
+  claim identical(result, Setup { ..self, heavy: result.heavy })
+
   others = @heavy.filter(other => other != number)
   Setup { ..self, heavy: if is_heavy { (others + [number]).sorted() } else { others } }
 }

@@ -10,6 +10,12 @@ pub fn mixing_time(setup: Setup) -> Text { "{(F64(setup.mixing_tenths) / 10.0).t
 
 // It's empty while the balls are flying, so as not to hide them.
 pub fn caption(hall: Hall, id: MachineId) -> Text {
+  claim if hall.machines[id].winner is some(number) {
+    result == "Machine {id + 1} drew ball {number}"
+  } else {
+    result == "Machine {id + 1} is loaded" or result == "No ball found the tube" or result == ""
+  }
+
   machine = hall.machines[id]
   match hall.rig.phase_at(machine.tick) {
     :racked => "Machine {id + 1} is loaded"
