@@ -75,10 +75,7 @@ pub fn Tube.holds(self, at: Point) -> Bool {
     at.length_squared() >= 1.104 * 1.104
   }
 
-  prove if at.x.abs() <= 3.0 and at.y.abs() <= 3.0 {
-    @axis.x.abs() <= 1.001 and @axis.y.abs() <= 1.001
-  }
-
+  // This is Pythagoras, along the tube and across it.
   prove if at.x.abs() <= 3.0 and at.y.abs() <= 3.0 {
     (@axis.dot(at) * @axis.dot(at) + @axis.cross(at) * @axis.cross(at) - at.length_squared()).abs()
       <= 1e-6

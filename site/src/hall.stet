@@ -34,13 +34,6 @@ spec fn ticks_into_cycle(rig: Rig, tick: Int, id: Int) -> Int {
   max(tick - id * stagger_ticks, 0) % (rig.run_ticks() + reloading_ticks)
 }
 
-proof fn cycle_moves_on(rig: Rig, tick: Int, id: Int) {
-  spec (now, next) = (ticks_into_cycle(rig, tick, id), ticks_into_cycle(rig, tick + 1, id))
-  spec last = rig.run_ticks() + reloading_ticks - 1
-  claim 0 <= now <= last
-  claim next == if tick < id * stagger_ticks or now == last { 0 } else { now + 1 }
-}
-
 // Whether the run that's now in a machine has reported.
 spec fn Hall.has_reported(self, id: Int) -> Bool {
   ticks_into_cycle(@rig, @tick, id) > @rig.run_ticks()
@@ -97,12 +90,12 @@ pub fn Hall.step(edit self) -> List<Outcome> {
 
   var outcomes = List<Outcome>()
   run_ticks = @rig.run_ticks()
+
+  // A machine that has started moves on by one tick, and wraps round at the end of its cycle.
   prove every id: MachineId {
     (now, next) = (ticks_into_cycle(@rig, @tick, id), ticks_into_cycle(@rig, @tick + 1, id))
     last = run_ticks + reloading_ticks - 1
     0 <= now <= last and next == if @tick < id * stagger_ticks or now == last { 0 } else { now + 1 }
-  } by {
-    cycle_moves_on(@rig, @tick, id)
   }
 
   for id in 0..machine_count {

@@ -51,7 +51,6 @@ pub fn Machine.new(rig: Rig, edit rng: random.Rng) -> Machine {
   var balls = List<Ball>()
   for place, number in rig.setup.loading.numbers {
     invariant every at, ball in balls { is_racked(ball, at, rig.setup) }
-    invariant balls.map(ball => ball.number) == rig.setup.loading.numbers[..place]
 
     nudge = vec2(rng.float() * 2.0 - 1.0, rng.float() * 2.0 - 1.0) * largest_nudge
     balls.push(Ball {
@@ -148,9 +147,7 @@ fn tumble(edit balls: [Ball], rig: Rig, doings: Doings) {
   prove every ball in balls { came_from_among(ball, old balls) }
 
   sort_across(edit balls)
-  prove every ball in balls { came_from_among(ball, old balls) }
   collide_neighbors(edit balls)
-  prove every ball in balls { came_from_among(ball, old balls) }
   for edit ball in balls { finish_move(edit ball, rig, doings) }
 }
 

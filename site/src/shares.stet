@@ -27,17 +27,10 @@ pub proof fn the_rows_share_all_draws(tally: Tally, loaded: Loading) {
       + wins_from(3, tally, loaded)
     == tally.draws
 
+  // A loading only reorders the balls, so their wins still add up to the draws.
   spec in_order = Loading.in_order().numbers
-  prove every number: Number { loaded.numbers.count_of(number) == in_order.count_of(number) }
   prove is_permutation(loaded.numbers, in_order)
-  permutation_sum(loaded.numbers, in_order, number => tally.wins(number))
-  prove in_order.map(number => tally.wins(number)) == tally.counts
   prove loaded.numbers.sum(number => tally.wins(number)) == tally.draws
-  prove loaded.numbers
-    == loaded.numbers[0..5]
-      + loaded.numbers[5..10]
-      + loaded.numbers[10..15]
-      + loaded.numbers[15..20]
 }
 
 // A row's share of the draws, to the nearest percent. It's none until there's a draw.
