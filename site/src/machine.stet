@@ -73,6 +73,10 @@ pub fn Machine.is_gate_open(self, rig: Rig) -> Bool {
 }
 
 pub fn Machine.is_blowing(self, rig: Rig) -> Bool {
+  // The blower runs for the whole mixing time, and then for as long as the gate is open.
+  spec is_mixing = 0 <= (@tick - racked_ticks) * 10 < rig.setup.mixing_tenths * ticks_per_second
+  claim result == (is_mixing or @is_gate_open(rig))
+
   rig.phase_at(@tick) == :mixing or @is_gate_open(rig)
 }
 
