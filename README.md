@@ -17,20 +17,27 @@ Any change to the machine starts a new experiment. A run in which no ball finds 
 
 ## The rules
 These are proved:
-- **Each machine has exactly one ball of every number,** at every tick and in any loading order.
-- **A ball is drawn only when it's in the tube,** and only after the whole mixing time. While the gate is open, a ball that's in the tube always means a draw, and a run's winner never changes. The geometry of "in the tube" is only tested.
-- **No run is lost and no draw is made up.** Each run that has reported is either counted, on its way to the chart, or empty, and it reports its own machine's winner. That every run reports once, and that the same number reaches the tally, is only tested.
-- **Bias is reported exactly when a planned look has failed.** Looks come only at the planned numbers of draws, none that's due is skipped, and later draws can't change a final verdict.
-- **The verdict is "too few draws" exactly while there are under 200,** and it's never the final "no bias found" before 10,000.
+- **Each machine has exactly one ball of every number,** at every tick and in any loading order. The balls start in the rack in that order, with their own weights.
+- **A ball is drawn only when it's in the tube,** which means clear of the wall and between the tube's sides, to a thousandth of the chamber's radius. The blower is on for the whole mixing time, and only then does the gate open. While it's open, a ball that's in the tube always means a draw, and a run's winner never changes.
+- **A ball's center passes the wall only through the mouth of the open tube, and never crosses a baffle.** This holds because every move is checked as it's made, and one that breaks the rule is undone. That happens when a ball is squeezed into a wedge of baffles. The formula for whether a path crosses a baffle is only tested.
+- **Every run reports once, when it's over, and its winner's number is the one that's counted.** Draws land in the order they were reported. No run is lost, no draw is made up, and an experiment's machine never changes.
+- **Bias is reported exactly when a planned look has failed.** Looks come only at the ten numbers of draws above, none that's due is skipped, and later draws can't change a final verdict.
+- **The verdict's words follow the test.** They are "Bias found at", with the look that failed, exactly when one has. Otherwise they are "Too few draws" under 200, "No bias found yet" under 10,000, and then "No bias found". The explanation begins with the matching words, and the notebook has the same verdict. A caption names a ball only if that machine drew it.
 - **A look fails exactly when chi-square is over the limit,** worked out in whole numbers. A perfectly even tally never fails, and one of 1,000 draws or more in which some ball has never won always does.
+- **A row's share is that of the balls that were loaded in it,** to the nearest percent, and each draw belongs to one row.
+
+The proofs stop at the values and words that the views are given, so what reaches the screen is only tested. They say nothing of a tally so large that chi-square's sum would overflow, but a look has at most 10,000 draws, which is far too few for that. Four small claims also rest on Stet's experimental model of a page: an experiment takes its seed from `Seeds`, that port gives a random one, and neither the buttons for speed nor those for the chart's order call `start_over`.
+
+That the tube's axis has a length of 1 is checked at run time, whenever the tube is placed. The proofs about the tube rely on it.
 
 These are only tested:
-- Balls leave the chamber only through the open tube, bounce off baffles, and keep their momentum in a collision. A blocked tube draws nothing.
+- **The way of watching never changes the draws or the count.** That's the speed, the chart's order, the machine shown large, the ball picked out and the window's size. A test changes them all, and compares the page with the same experiment run unwatched.
+- **Any change to the machine starts the count again,** and "Run again" gives new draws. No two runs have the same start.
+- Balls bounce off the wall and off each of four baffles, don't jump, and keep their momentum in a collision. Baffles turn the air, and a blocked tube draws nothing.
 - The numbers are only paint: with the same start and weights, the same place wins whichever ball is in it.
 - The limit matches the chi-square curve, fair draws are accused in under 5% of trials, and the page is right about how large an edge could still be hiding.
 - The lessons turn out as described, for one seed each.
-- A change to the machine starts the count again.
-- What the page shows. Tests read its words, and look in the picture for the machines, balls, numerals, air, baffles, flying draws and chart.
+- What the page shows. Tests read all four verdicts, the wins, the rows' shares, the looks and the empty runs. They look in the picture for the machines, balls, numerals, air, baffles, flying draws and chart.
 
 The physics is a toy. The air is one flow with fixed eddies, which the balls don't disturb, and spin is only drawn. It says nothing about how long a real machine needs. The page has only been run on Chromium's software GPU.
 
@@ -39,10 +46,10 @@ It's all in site/src. The balls move on the CPU, where the claims are about the 
 
 | For | Read |
 |-|-|
-| The test | tally, trial, wording, notebook |
+| The test | tally, trial, shares, wording, notebook |
 | A machine | loading, chamber, setup, parts, lessons, air, ball, rig, machine |
 | Many machines | hall, experiment |
 | The picture | scene, layout, machines, cabinet, marble, numerals, wisps, streak, flights, chart, paint |
-| The page | app, lab, player, controls, tampering, building, handles, swatch, chart_panel, verdict_panel, notebook_dialog |
+| The page | app, lab, watching, seeds, player, controls, tampering, building, handles, swatch, chart_panel, verdict_panel, notebook_dialog |
 
 The page uses Stet's look, icons, tabs, dialog, tooltips, sortable and data_table. The machine's handles don't use extra/sortable/dragging, since there a finger has to rest before it can drag. They don't use widgets/shortcuts either, since their arrow keys belong to the handle that has the focus.
