@@ -25,3 +25,14 @@ test "a failure gives the figures from the look that failed, and not later ones"
   expect explanation(tested)
     == "Chi-square reached 42.0, past the limit. Ball 7 was furthest out, with 0 wins where 35 would be fair."
 }
+
+fn figure_in(text: Str) -> F64 { text.to_float() else panic("{text} isn't a number") }
+
+test "a look that only just fails shows a chi-square that's over the limit shown" {
+  // Ten wins are expected, so chi-square is 2 * (100 + 64 + 25 + 4) / 10, or 38.6.
+  wins = [20, 0, 18, 2, 15, 5, 12, 8] + List.filled(12, 10)
+  winners = numbers.all().flat_map(number => List.filled(wins[number - 1], number))
+  tested = trial_of(200, k => winners[k])
+  expect explanation(tested).starts_with("Chi-square reached 38.6, past the limit.")
+  expect figure_in(limit()) < 38.6
+}
