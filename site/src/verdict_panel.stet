@@ -48,7 +48,7 @@ view Look(draws: Int, look: read Tally?, is_next: Bool) {
   <li class.next={is_next} class.failed={look?.is_too_uneven() == true}>
     <div class="bar">
       if look is some(seen) {
-        <b style.height="{bar_percent(seen)}%">{seen.chi_square().to_fixed(0)}</b>
+        <b style.height="{bar_percent(seen)}%">{wording.bar_figure(seen)}</b>
       }
     </div>
     <small>

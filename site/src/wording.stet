@@ -67,6 +67,9 @@ pub fn explanation(tested: Trial) -> Text {
 
 pub fn limit() -> Text { (F64(tally.limit_in_thousandths) / 1000.0).to_fixed(1) }
 
+// The whole number that's written on a look's bar.
+pub fn bar_figure(look: Tally) -> Text { look.chi_square().to_fixed(0) }
+
 fn evidence(look: Tally) -> Text {
   number = furthest_from_share(look)
   "Chi-square reached {look.chi_square().to_fixed(1)}, past the limit. Ball {number} was furthest out, with "

@@ -36,3 +36,35 @@ test "a look that only just fails shows a chi-square that's over the limit shown
   expect explanation(tested).starts_with("Chi-square reached 38.6, past the limit.")
   expect figure_in(limit()) < 38.6
 }
+
+// A tally in which pairs of balls are over and under their share, by gaps whose squares add up to
+// `squares`. Its chi-square is 40 * squares / draws.
+fn uneven_tally(draws: Int, squares: Int) -> Tally {
+  share = draws / 20
+  var look = Tally(), left = squares
+  for pair in 0..10 {
+    gap = min(F64(left).sqrt().to_int_clamped(), share)
+    left -= gap * gap
+    for _ in 0..share + gap { look.add(2 * pair + 1) }
+    for _ in 0..share - gap { look.add(2 * pair + 2) }
+  }
+
+  look
+}
+
+// This tries every chi-square from 38 to 39 that any look can have.
+test "each figure shown for a look is over the limit shown just when that look fails" {
+  draws = trial.plan[each(0..trial.plan.size)]
+  for squares in draws * 38 / 40..=draws * 39 / 40 {
+    look = uneven_tally(draws, squares)
+    expect look.chi_square() == F64(40 * squares) / F64(draws)
+
+    on_bar = figure_in(bar_figure(look))
+    expect (on_bar > figure_in(limit())) == look.is_too_uneven()
+    expect (on_bar - look.chi_square()).abs() < 0.6
+    if look.is_too_uneven() {
+      in_words = evidence(look).words().list()[2].replace(",", "")
+      expect figure_in(in_words) > figure_in(limit())
+    }
+  }
+}
