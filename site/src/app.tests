@@ -140,7 +140,7 @@ test "a dialog explains the test" {
   set_time_limit(2m)
   tab = open_tab("/")
   tab.click("How the test works")
-  expect tab.has_text(css("dialog"), "only if chi-square is then over 38.6.")
+  expect tab.has_text(css("dialog"), "only if chi-square is then over 38.582.")
   tab.click("Close")
   expect tab.count(css("dialog")) == 0
 }

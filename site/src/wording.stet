@@ -65,10 +65,20 @@ pub fn explanation(tested: Trial) -> Text {
   }
 }
 
-pub fn limit() -> Text { (F64(tally.limit_in_thousandths) / 1000.0).to_fixed(1) }
+// It isn't rounded, or the page would announce a different test from the one that it runs.
+pub fn limit() -> Text { (F64(tally.limit_in_thousandths) / 1000.0).to_fixed(3) }
 
-// The whole number that's written on a look's bar.
-pub fn bar_figure(look: Tally) -> Text { look.chi_square().to_fixed(0) }
+// The whole number that's written on a look's bar. A pass is never rounded up past the limit.
+pub fn bar_figure(look: Tally) -> Text {
+  highest_pass = (F64(tally.limit_in_thousandths) / 1000.0).floor()
+  figure = if look.is_too_uneven() {
+    look.chi_square()
+  } else {
+    min(look.chi_square(), highest_pass)
+  }
+
+  figure.to_fixed(0)
+}
 
 fn evidence(look: Tally) -> Text {
   number = furthest_from_share(look)
