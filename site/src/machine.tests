@@ -143,6 +143,25 @@ test "a ball that's blown into a wedge isn't squeezed through a baffle" {
   expect_lawful_run(Rig(wedged), each(0..5))
 }
 
+// The only way to the tube is up a funnel, which narrows from `wide` to `narrow` between its sides.
+fn funnel(wide: F64, narrow: F64) -> Rig {
+  (low, high) = (wide / 2.0 + chamber.baffle_radius, narrow / 2.0 + chamber.baffle_radius)
+  Rig(Setup {
+    baffles: [
+      bar(-0.97, -0.04, -low, -0.04),
+      bar(-low, -0.04, -high, -0.8),
+      bar(low, -0.04, high, -0.8),
+      bar(0.97, -0.04, low, -0.04),
+    ],
+  })
+}
+
+test "a ball is drawn through a gap that it fits, and not through one that's too narrow" {
+  (seed, width) = (each(0..5), 2.0 * ball_radius)
+  expect finished(funnel(width * 1.12, width * 1.05), seed).winner is not none
+  expect finished(funnel(width * 1.12, width * each(0.75, 0.88)), seed).winner is none
+}
+
 test "balls bounce off a baffle and don't sink into it, whichever of the four it is" {
   // The other three are out of the way, by the wall.
   var baffles = List.filled(chamber.max_baffles, bar(0.96, -0.04, 0.95, -0.1))
