@@ -115,6 +115,16 @@ pub fn Baffle.nearest_to(self, at: Point) -> Point {
   @from + span * share.clamp(0.0, 1.0)
 }
 
+// A ball that's pressed into a corner may overlap a baffle by this much, or 5% of its width.
+const ball_give = 0.01
+
+// Whether a ball whose center is here has sunk further into the baffle than it can give.
+pub fn Baffle.cuts_into(self, at: Point) -> Bool {
+  nearest_allowed = ball_radius + baffle_radius - ball_give
+  if at.y > max(@from.y, @to.y) + nearest_allowed { return false }
+  (at - @nearest_to(at)).length_squared() < nearest_allowed * nearest_allowed
+}
+
 // Whether the straight line from `a` to `b` crosses the baffle.
 pub fn Baffle.separates(self, a: Point, b: Point) -> Bool {
   side_of(a, @from, @to) * side_of(b, @from, @to) < 0.0

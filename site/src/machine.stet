@@ -96,7 +96,8 @@ pub fn Machine.step(edit self, rig: Rig) {
   claim @tick == old @tick + 1
   claim if old @is_intact(rig) { @is_intact(rig) }
 
-  // No ball crosses a baffle, or passes the wall except through the mouth of the open tube.
+  // No ball crosses a baffle, sinks into one, or passes the wall except through the mouth of the
+  // open tube.
   claim every ball in @balls {
     any before in old @balls {
       before.number == ball.number
@@ -128,8 +129,9 @@ spec fn is_lawful_move(from: Point, to: Point, setup: Setup, may_use_tube: Bool)
   is_through_mouth =
     may_use_tube and setup.tube.is_in_line_with(from) and setup.tube.is_in_line_with(to)
   identical(from, to)
-    or ((to.length_squared() <= 1.0 or is_through_mouth)
-      and every baffle in setup.baffles { not baffle.separates(from, to) })
+    or ((to.length_squared() <= 1.0 or is_through_mouth) and every baffle in setup.baffles {
+      not baffle.separates(from, to) and not baffle.cuts_into(to)
+    })
 }
 
 // What the machine is doing to its balls during one tick.

@@ -114,12 +114,16 @@ fn expect_lawful_run(rig: Rig, seed: Int) {
       is_in_bore = 0.0 < tube.axis.dot(ball.at) < 1.27 and tube.axis.cross(ball.at).abs() < 0.135
       expect ball.at.length() < 0.8951 or (is_in_bore and before.tick >= rig.opening_tick())
       expect (ball.at - from).length() < 3.0 * ball_radius
-      expect not rig.setup.baffles.any(baffle => baffle.separates(from, ball.at))
+      for baffle in rig.setup.baffles {
+        expect not baffle.separates(from, ball.at)
+        expect (ball.at - baffle.nearest_to(ball.at)).length()
+          > 0.9 * ball_radius + chamber.baffle_radius
+      }
     }
   }
 }
 
-test "in any setup, no ball jumps, crosses a baffle or gets out except by the tube" (seed: u32) {
+test "in any setup, no ball jumps, gets into a baffle or gets out except by the tube" (seed: u32) {
   expect_lawful_run(Rig(random_setup(seed)), seed)
 }
 
