@@ -176,10 +176,10 @@ fn finish_move(edit ball: Ball, rig: Rig, doings: Doings) {
   if not is_way_clear(ball, rig, doings) { ball.go_back() }
 }
 
-// Surfaces push a ball one at a time, so in a tight corner one of them can push it through another.
+// Surfaces push a ball one at a time, so in a tight corner one of them can push it into another.
 fn is_way_clear(ball: Ball, rig: Rig, doings: Doings) -> Bool {
   for baffle in rig.setup.baffles {
-    if baffle.separates(ball.came_from, ball.at) { return false }
+    if baffle.separates(ball.came_from, ball.at) or baffle.cuts_into(ball.at) { return false }
   }
 
   if chamber.is_within_wall(ball.at) { return true }
