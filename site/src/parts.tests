@@ -23,3 +23,14 @@ test "there can be from no baffles to four, and new ones don't hide each other" 
   for _ in 0..6 { setup = without_last_baffle(setup) }
   expect setup == Setup {}
 }
+
+test "a baffle that's nudged against the wall and back is as long as it was" {
+  var setup = with_another_baffle(Setup {})
+  before = setup.baffles[0]
+  for step in [-0.06, 0.06] {
+    for _ in 0..12 { setup = Grip.baffle(0).dragged(setup, vec2(step, 0.0)) }
+  }
+
+  after = setup.baffles[0]
+  expect ((after.to - after.from).length() - (before.to - before.from).length()).abs() < 1e-9
+}
