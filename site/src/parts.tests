@@ -34,3 +34,20 @@ test "a baffle that's nudged against the wall and back is as long as it was" {
   after = setup.baffles[0]
   expect ((after.to - after.from).length() - (before.to - before.from).length()).abs() < 1e-9
 }
+
+fn point_of(pair: (i8, i8)) -> Point { vec2(F64(pair.0), F64(pair.1)) / 100.0 }
+
+test "moving a whole baffle keeps its shape, and keeps it where baffles may go" (
+  from: (i8, i8),
+  to: (i8, i8),
+  shifts: List<(i8, i8)>,
+) {
+  placed = Baffle { from: baffle_end_near(point_of(from)), to: baffle_end_near(point_of(to)) }
+  var setup = Setup { baffles: [placed] }
+  for shift in shifts {
+    setup = Grip.baffle(0).dragged(setup, point_of(shift))
+    moved = setup.baffles[0]
+    expect ((moved.to - moved.from) - (placed.to - placed.from)).length() < 1e-9
+    expect [moved.from, moved.to].all(end => (baffle_end_near(end) - end).length() < 0.001)
+  }
+}
