@@ -106,6 +106,9 @@ pub const baffle_radius = 0.022
 // A baffle stays above this line, so that it can't run through the rack.
 pub const lowest_baffle = -0.04
 
+// Its ends stay this near to the chamber's center.
+const furthest_baffle = 0.97
+
 // A straight bar with round ends, which stops both balls and air.
 pub data Baffle { from: Point, to: Point }
 
@@ -139,6 +142,24 @@ fn side_of(at: Point, from: Point, to: Point) -> F64 {
 
 // The nearest place to `target` where the end of a baffle may go.
 pub fn baffle_end_near(target: Point) -> Point {
-  inside = target / max(target.length() / 0.97, 1.0)
+  inside = target / max(target.length() / furthest_baffle, 1.0)
   vec2(inside.x, min(inside.y, lowest_baffle))
+}
+
+// Moves both ends together, and stops when either of them meets a limit.
+pub fn Baffle.shifted(self, wanted: Point) -> Baffle {
+  shift = vec2(wanted.x, min(wanted.y, lowest_baffle - max(@from.y, @to.y)))
+  distance = min(shift.length(), min(room_ahead(@from, shift), room_ahead(@to, shift)))
+
+  // What rounding leaves at a limit isn't a move, and mustn't start a new experiment.
+  if distance < 1e-6 { return self }
+  step = shift.normalize_or_zero() * distance
+  Baffle { from: @from + step, to: @to + step }
+}
+
+// How far the end of a baffle can go in a direction before it meets the wall.
+fn room_ahead(end: Point, direction: Point) -> F64 {
+  outward = end.dot(direction.normalize_or_zero())
+  slack = max(furthest_baffle * furthest_baffle - end.length_squared(), 0.0)
+  (outward * outward + slack).sqrt() - outward
 }

@@ -12,7 +12,7 @@ pub view Handles(seat: Seat) {
   for grip in parts.grips_of(lab.chosen) key grip.label() { <Handle grip={grip} seat={seat}/> }
 }
 
-// A drag is always measured from where it began, so a part that meets a limit isn't bent for good.
+// A drag is always measured from where it began, so a part that meets a limit comes back to the pointer.
 data Drag { start: Point, setup: Setup }
 
 view Handle(grip: Grip, seat: Seat) {

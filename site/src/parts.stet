@@ -45,10 +45,7 @@ pub fn Grip.dragged(self, setup: Setup, shift: Point) -> Setup {
     :blower => moved.blower.move_toward(setup.blower.nozzle() * 1.22 + shift)
     :aim => moved.blower.aim_at(target)
     :tube => moved.tube.move_toward(target)
-    :baffle(at) => moved.baffles[at] = Baffle {
-      from: baffle_end_near(setup.baffles[at].from + shift),
-      to: baffle_end_near(setup.baffles[at].to + shift),
-    }
+    :baffle(at) => moved.baffles[at] = setup.baffles[at].shifted(shift)
     :baffle_start(at) => moved.baffles[at].from = baffle_end_near(target)
     :baffle_end(at) => moved.baffles[at].to = baffle_end_near(target)
   }

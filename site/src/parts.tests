@@ -51,3 +51,11 @@ test "moving a whole baffle keeps its shape, and keeps it where baffles may go" 
     expect [moved.from, moved.to].all(end => (baffle_end_near(end) - end).length() < 0.001)
   }
 }
+
+test "a baffle goes right up to a limit, slides along the lowest line, and then stays put" {
+  level = Setup { baffles: [Baffle { from: vec2(-0.2, -0.5), to: vec2(0.2, -0.5) }] }
+  lowered = Grip.baffle(0).dragged(level, vec2(0.0, 3.0))
+  slid = Grip.baffle(0).dragged(lowered, vec2(3.0, 0.5))
+  expect (slid.baffles[0].to - vec2(0.969, -0.04)).length() < 0.001
+  expect Grip.baffle(0).dragged(slid, vec2(0.06, 0.06)) == slid
+}
