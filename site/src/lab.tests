@@ -137,3 +137,19 @@ test "every kind of change to the machine starts the count again" {
     expect tab.is_visible("0 draws")
   }
 }
+
+test "two people can drag two parts at once, and both stay where they were put" {
+  set_time_limit(8m)
+  tab = open_page()
+  wait(200ms)
+  (tube, blower) = ("Move the exit tube", "Move the blower")
+  (tube_x, blower_x) = (tab.bounding_box(tube).x, tab.bounding_box(blower).x)
+  tab.finger_down(tube, 40.0, 40.0, finger: 1)
+  tab.finger_down(blower, 40.0, 40.0, finger: 2)
+  tab.finger_move(tube, 140.0, 40.0, finger: 1)
+  tab.finger_move(blower, -60.0, 40.0, finger: 2)
+  tab.finger_up(finger: 1)
+  tab.finger_up(finger: 2)
+  expect tab.bounding_box(blower).x < blower_x - 80.0
+  expect tab.bounding_box(tube).x > tube_x + 80.0
+}
