@@ -1,5 +1,5 @@
 // These open the page, and check which of its controls start a new experiment and which don't.
-import test_tabs { BrowserTab, css, role, wait }
+import test_tabs { BoundingBox, BrowserTab, css, role, wait }
 import ./looking { open_page, wins_by_column }
 import ./seeds { Seeds }
 
@@ -152,4 +152,33 @@ test "two people can drag two parts at once, and both stay where they were put" 
   tab.finger_up(finger: 2)
   expect tab.bounding_box(blower).x < blower_x - 80.0
   expect tab.bounding_box(tube).x > tube_x + 80.0
+}
+
+// All that the page shows of the machine, apart from where its first baffle is.
+fn rest_of_machine(tab: BrowserTab) -> (List<Text>, List<BoundingBox>) {
+  (
+    tab.texts(css("output, .heavy, .rack b, .question")),
+    tab.bounding_boxes(css(".handle:not([aria-label$='baffle 1'])")),
+  )
+}
+
+test "no kind of change is undone by a drag that was already under way" {
+  set_time_limit(8m)
+  tab = open_page()
+  tab.click("Pause")
+  tab.click("Baffled")
+  wait(200ms)
+  (x, y) = looking.in_large_machine(tab, -0.65, -0.51)
+  tab.finger_down(css("main"), x, y)
+  for at, change in Change.all {
+    make(change, tab)
+    changed = rest_of_machine(tab)
+    tab.finger_move(css("main"), x + 20.0 + F64(at) * 5.0, y + 30.0)
+    expect rest_of_machine(tab) == changed
+
+    // The last change is to a lesson that has no baffles.
+    if change != :lesson {
+      expect tab.bounding_box("Move baffle 1").x > x + F64(at) * 5.0
+    }
+  }
 }
