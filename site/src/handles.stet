@@ -4,7 +4,6 @@ import ./chamber { Point }
 import ./lab
 import ./layout { Seat }
 import ./parts { Grip }
-import ./setup { Setup }
 
 const key_step = 0.06
 
@@ -12,8 +11,9 @@ pub view Handles(seat: Seat) {
   for grip in parts.grips_of(lab.chosen) key grip.label() { <Handle grip={grip} seat={seat}/> }
 }
 
-// A drag is always measured from where it began, so a part that meets a limit comes back to the pointer.
-data Drag { start: Point, setup: Setup }
+// Where the pointer and the grip were when a drag began. Measuring from there means that a part
+// which has met a limit comes back to the pointer.
+data Drag { pointer: Point, grip: Point }
 
 view Handle(grip: Grip, seat: Seat) {
   var drag: Drag? = none
@@ -21,13 +21,16 @@ view Handle(grip: Grip, seat: Seat) {
 
   // Another button may open a menu, and then its release is never heard.
   fn take_hold(event: PointerEvent) {
-    if event.button == 0 { @drag = Drag { start: pointer_of(event), setup: lab.chosen } }
+    if event.button == 0 {
+      @drag = Drag { pointer: pointer_of(event), grip: grip.position(lab.chosen) }
+    }
   }
 
   fn follow(event: PointerEvent) {
     began = @drag else return
-    if pointer_of(event) == began.start { return }
-    lab.adjust(grip.dragged(began.setup, (pointer_of(event) - began.start) / F64(seat.radius)))
+    if pointer_of(event) == began.pointer { return }
+    target = began.grip + (pointer_of(event) - began.pointer) / F64(seat.radius)
+    lab.adjust(grip.dragged(lab.chosen, target - grip.position(lab.chosen)))
   }
 
   fn let_go() {
