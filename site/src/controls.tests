@@ -52,3 +52,13 @@ test "in a short window, the speed buttons never cover the control that has the 
     tab.press("tab")
   }
 }
+
+test "everything that has a tip for the pointer can take the focus, which shows it too" {
+  set_time_limit(8m)
+  tab = open_page()
+  tab.click("Lopsided")
+  tab.click(each("Tamper", "Build"))
+  wait(200ms)
+  expect tab.count(css("[data-tip]")) > 20
+  expect tab.count(css("[data-tip]:not(button, input, [tabindex='0'])")) == 0
+}
