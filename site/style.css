@@ -25,6 +25,11 @@ main {
   position: absolute; margin: 0; translate: -50% -5.6em; white-space: nowrap; pointer-events: none;
   font-family: var(--font-heading); color: #ecc985; text-shadow: 0 0 6px #080b18;
 }
+.picker {
+  position: absolute; inset: 8px auto auto 8px; padding: 8px 12px;
+  border: 1px solid var(--border); border-radius: 8px; background: var(--card);
+}
+.picker:not(:focus-within) { opacity: 0; pointer-events: none; }
 
 dialog.notebook { width: min(950px, 94vw); max-width: none; }
 

@@ -4,6 +4,7 @@ import shading { vec2 }
 import widgets/tooltips
 import ./chart_panel { ChartPanel }
 import ./controls { Controls }
+import ./hall
 import ./handles { Handles }
 import ./lab
 import ./layout
@@ -54,9 +55,25 @@ view Hall() {
         {lab.caption}
       </p>
       <Handles seat={large}/>
+      <MachinePicker/>
     }
     if player.has_gpu == false { <p class="alert warning">"This page needs WebGPU."</p> }
   </div>
+}
+
+// This does for the keys what clicking a copy does, and only shows while it has the focus.
+view MachinePicker() {
+  <label class="picker">
+    <span>"Machine {watching.watched + 1}"</span>
+    <input
+      type="range"
+      aria-label="Machine shown large"
+      min="1"
+      max={hall.machine_count}
+      value={watching.watched + 1}
+      on.input={watching.watch(value - 1)}
+    />
+  </label>
 }
 
 fn seat_under(event: PointerEvent) -> Int? {

@@ -39,8 +39,11 @@ pub view ChartPanel(tally: Tally, loaded: Loading) {
           role="img"
           aria-label={words}
           data-tip={words}
+          tabindex="0"
           on.pointerenter={watching.spotlight(number)}
           on.pointerleave={watching.spotlight(none)}
+          on.focus={watching.spotlight(number)}
+          on.blur={watching.spotlight(none)}
         ></div>
       }
     </div>

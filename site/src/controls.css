@@ -1,5 +1,6 @@
 aside {
   display: flex; flex-direction: column; gap: 10px; padding: 14px 16px 0; overflow-y: auto;
+  scroll-padding-bottom: 100px; /* Keeps the focus out from under the footer. */
   border-inline-end: 1px solid #1e2542; background: #0d1122;
 }
 h1 { margin: 0 0 4px; font-size: 1.7rem; line-height: 1.15; color: #ecc985; }

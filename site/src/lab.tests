@@ -46,6 +46,8 @@ test "no way of watching changes the draws or the count" with Seeds = KnownSeed 
   tab.click("By start")
   tab.hover(css("#chart > :last-child"))
   click_seat(tab, 100)
+  tab.focus(css("#chart > :first-child"))
+  tab.press_in("Machine shown large", "right")
   tab.click("Build")
   tab.click("Rushed")
   tab.resize(1100, 760)

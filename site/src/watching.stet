@@ -21,6 +21,8 @@ pub var spotlit: Number? = none
 
 pub fn set_speed(wanted: Speed) { @speed = wanted }
 
+pub fn watch(id: MachineId) { @watched = id }
+
 // Each seat has its own machine, except that the watched one has lent its seat to the first.
 pub fn watch_seat(seat: MachineId) {
   if seat != 0 {
