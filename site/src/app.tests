@@ -428,3 +428,13 @@ test "the air is shown while a part is held, though the balls stay racked" {
   expect looking.blue_along_wall(tab) > still + 60
   expect tab.texts(css(".caption")) == ["Machine 1 is loaded"]
 }
+
+test "the wins that are shown for the column under the pointer keep up with the draws" {
+  set_time_limit(8m)
+  tab = open_page()
+  tab.click("10×")
+  tab.hover(css("#chart > :first-child"))
+  wait(1700ms)
+  wins = looking.wins_by_column(tab)[0]
+  expect wins > 1 and tab.has_text(css("body"), "Ball 1, from row 1: {wins} wins")
+}
