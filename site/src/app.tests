@@ -438,3 +438,17 @@ test "the wins that are shown for the column under the pointer keep up with the 
   wins = looking.wins_by_column(tab)[0]
   expect wins > 1 and tab.has_text(css("body"), "Ball 1, from row 1: {wins} wins")
 }
+
+test "by pointer or by keys, the only wins on the screen are the column's own, as they are now" {
+  set_time_limit(8m)
+  tab = open_page()
+  tab.click("Rushed")
+  tab.click("10×")
+  column = css("#chart > :nth-child(12)")
+  if each(true, false) { tab.hover(column) } else { tab.focus(column) }
+  for _ in 0..6 {
+    wait(400ms)
+    shown = tab.texts(css("body"))[0]
+    expect shown.contains(tab.name_of(column)) and shown.split_text(", from row").list().size == 2
+  }
+}
