@@ -2,6 +2,7 @@
 header { display: flex; align-items: center; gap: 12px; }
 h2 { margin: 0; font-size: 1.25rem; white-space: nowrap; font-variant-numeric: tabular-nums lining-nums; }
 header small { flex: 1; min-width: 0; text-align: end; line-height: 1.2; }
+header b { color: var(--foreground); font-variant-numeric: tabular-nums; }
 
 #chart { display: flex; }
 #chart > div { flex: 1; border-radius: 6px; }

@@ -21,7 +21,10 @@ pub view ChartPanel(tally: Tally, loaded: Loading) {
     <header>
       <h2>{tally.draws.with_noun("draw", "draws")}</h2>
       <small class="muted">
-        if tally.draws == 0 {
+        // This isn't a tooltip, since one of those keeps the words that it opened with.
+        if watching.spotlit is some(number) {
+          <b>{describe(number, tally, loaded)}</b>
+        } else if tally.draws == 0 {
           "Each machine's winner will land here."
         } else {
           "The line is a fair share, and the band is the usual wobble."
@@ -34,11 +37,9 @@ pub view ChartPanel(tally: Tally, loaded: Loading) {
     </header>
     <div id="chart">
       for number in @numbers {
-        words = describe(number, tally, loaded)
         <div
           role="img"
-          aria-label={words}
-          data-tip={words}
+          aria-label={describe(number, tally, loaded)}
           tabindex="0"
           on.pointerenter={watching.spotlight(number)}
           on.pointerleave={watching.spotlight(none)}
