@@ -184,3 +184,41 @@ test "no kind of change is undone by a drag that was already under way" {
     }
   }
 }
+
+test "sorting the notebook by verdict puts the quickest catch first" with Seeds = KnownSeed {} {
+  set_time_limit(8m)
+  tab = open_page()
+  tab.click("10×")
+  wait(1700ms)
+  tab.click("Three heavy")
+  wait(3s)
+  tab.type("Extra weight", "24")
+  wait(8s)
+  tab.click("Rushed")
+  wait(1200ms)
+  tab.click("Notebook")
+  tab.click("Verdict")
+  expect tab.texts(css("dialog td:last-child")) == [
+    "Bias found at 200 draws",
+    "Bias found at 400 draws",
+    "Bias found at 1,500 draws",
+    "No bias found yet",
+  ]
+}
+
+test "the notebook cuts nothing off, even for the most altered machine" {
+  set_time_limit(8m)
+  tab = open_page()
+  tab.click("Lopsided")
+  tab.type("Mixing time", "20")
+  for number in 10..=20 { tab.click("Make ball {number} heavy") }
+  tab.click("Build")
+  tab.click("Reverse")
+  tab.click("10×")
+  wait(2s)
+  tab.click("Pause")
+  tab.click("Notebook")
+  tab.resize(each(1280, 390), 800)
+  expect tab.has_text(css("dialog"), "19, 20 (+30%)")
+  expect not tab.overflows_horizontally(css("dialog td"))
+}
