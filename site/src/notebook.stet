@@ -7,7 +7,17 @@ import ./setup { Setup }
 import ./trial { Trial }
 import ./wording
 
-pub data Entry { number: Int, mixing: Text, heavy: Text, build: Text, draws: Int, verdict: Text }
+// `caught_at` is the number of draws at the look that failed, if one did.
+pub data Entry {
+  number: Int,
+  mixing: Text,
+  heavy: Text,
+  build: Text,
+  draws: Int,
+  caught_at: Int?,
+  verdict: Text,
+}
+
 pub Entry is fields.Fields
 
 // An experiment is written down once it has had its first look.
@@ -19,6 +29,7 @@ pub fn with_entry(entries: [Entry], setup: Setup, tested: Trial) -> List<Entry> 
       and result[1..] == entries
       and result[0].draws == tested.tally.draws
       and result[0].verdict == wording.headline(tested)
+      and result[0].caught_at == tested.looks.first_where(look => look.is_too_uneven())?.draws
   }
 
   if tested.looks.is_empty() { return entries }
@@ -28,6 +39,7 @@ pub fn with_entry(entries: [Entry], setup: Setup, tested: Trial) -> List<Entry> 
     heavy: heavy_balls(setup),
     build: build(setup),
     draws: tested.tally.draws,
+    caught_at: if tested.verdict() is :biased(draws) { draws } else { none },
     verdict: wording.headline(tested),
   }
 

@@ -7,10 +7,10 @@ pub view NotebookDialog(entries: List<Entry>, on.close) {
   live columns = [
     column("number", "No.", width: 64, numeric: true),
     column("mixing", "Mixing", width: 136),
-    column("heavy", "Heavy balls", width: 160),
-    column("build", "Build", width: 204),
+    column("heavy", "Heavy balls", width: 160, cell_class: "wrap"),
+    column("build", "Build", width: 204, cell_class: "wrap"),
     column("draws", "Draws", width: 84, numeric: true),
-    column("verdict", "Verdict", width: 240),
+    column("caught_at", "Verdict", width: 240),
   ]
   live table = data_table.table(entries, entry => "{entry.number}", @columns, is_paged: false)
 
@@ -22,7 +22,11 @@ pub view NotebookDialog(entries: List<Entry>, on.close) {
         label="Experiments"
         empty="An experiment is written down here once it has 200 draws."
         style.max-height="55vh"
-      />
+      >
+        view cell(entry, field) {
+          {if field == "caught_at" { entry.verdict } else { @table.cell_text(entry, field) }}
+        }
+      </data_table.Table>
       <p class="muted">
         "Run a fair machine often enough, and one of these will report bias by luck."
       </p>
