@@ -222,3 +222,32 @@ test "the notebook cuts nothing off, even for the most altered machine" {
   expect tab.has_text(css("dialog"), "19, 20 (+30%)")
   expect not tab.overflows_horizontally(css("dialog td"))
 }
+
+test "a reload keeps the notebook, with the experiment that was running" {
+  set_time_limit(8m)
+  tab = open_page()
+  tab.click("10×")
+  wait(1700ms)
+  tab.click("Rushed")
+  wait(1200ms)
+  for _ in 0..2 {
+    tab.reload()
+    tab.click("Notebook")
+    expect tab.texts(css("dialog td:first-child, dialog td:nth-child(2), dialog td:last-child"))
+      == ["2", "2.0 s", "Bias found at 200 draws", "1", "6.0 s", "No bias found yet"]
+    expect tab.is_visible("0 draws") and tab.texts(css("output"))[0] == "2.0 s"
+  }
+}
+
+test "a machine that a lesson has replaced can be had back" {
+  set_time_limit(2m)
+  tab = test_tabs.open_tab("/")
+  tab.type("Mixing time", "42")
+  tab.click("Make ball 9 heavy")
+  tab.click("Rushed")
+  tab.click("Baffled")
+  expect tab.texts(css("output, .heavy")) == ["5.0 s", "+30%"]
+
+  tab.click("Undo")
+  expect tab.texts(css("output, .heavy")) == ["4.2 s", "9", "+30%"]
+}
