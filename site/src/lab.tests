@@ -251,3 +251,31 @@ test "a machine that a lesson has replaced can be had back" {
   tab.click("Undo")
   expect tab.texts(css("output, .heavy")) == ["4.2 s", "9", "+30%"]
 }
+
+// All that the page shows of the machine.
+fn whole_machine(tab: BrowserTab) -> (List<Text>, List<BoundingBox>) {
+  var words = List<Text>()
+  for job in ["Build", "Tamper"] {
+    tab.click(job)
+    words += tab.texts(css("output, .heavy, .rack b, .question"))
+  }
+
+  (words, tab.bounding_boxes(css(".handle")))
+}
+
+test "every kind of change to the machine outlasts a reload" {
+  set_time_limit(8m)
+  tab = open_page()
+  wait(200ms)
+  for change in Change.all {
+    before = whole_machine(tab)
+    make(change, tab)
+    changed = whole_machine(tab)
+    expect changed != before
+
+    tab.reload()
+    tab.set_gpu_drawing(false)
+    wait(200ms)
+    expect whole_machine(tab) == changed
+  }
+}
