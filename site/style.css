@@ -31,6 +31,9 @@ main {
 }
 .picker:not(:focus-within) { opacity: 0; pointer-events: none; }
 
+/* In their usual corner they would cover the verdict. */
+.toasts { --toasts-inset: 1rem 1rem auto auto; }
+
 dialog.notebook { width: min(950px, 94vw); max-width: none; }
 
 /* A narrow window scrolls, with the stage between the title and the controls. */

@@ -1,6 +1,7 @@
 // The page. The GPU draws on one canvas that lies behind the stage, and the words go over it.
 import browser
 import shading { vec2 }
+import widgets/toasts
 import widgets/tooltips
 import ./chart_panel { ChartPanel }
 import ./controls { Controls }
@@ -29,6 +30,7 @@ view Page() {
       <VerdictPanel tested={lab.tested} runs={lab.runs} empty_runs={lab.empty_runs}/>
     </div>
     <tooltips.Tooltips/>
+    <toasts.ToastList/>
   </main>
 }
 

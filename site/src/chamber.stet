@@ -1,5 +1,6 @@
 // The chamber and the parts that can be placed in it. It's a circle of radius 1 around the origin,
 // and y runs down.
+import json { Json }
 import math { pi }
 import vectors { vec2 }
 import ./loading { Place }
@@ -28,6 +29,7 @@ const widest_blower_angle = pi / 3.0
 // `bearing` is the angle round the wall from the bottom, and `aim` is the angle away from the
 // chamber's center. Both are in radians, and are positive to the right.
 pub data Blower { bearing: F64 = 0.0, aim: F64 = 0.0 }
+pub Blower is Json
 
 pub fn Blower.nozzle(self) -> Point { vec2(@bearing.sin(), @bearing.cos()) }
 
@@ -57,6 +59,7 @@ const widest_tube_angle = pi * 0.53
 
 // The tube leads straight out through the wall, along the unit vector `axis`.
 pub data Tube { axis: Point = vec2(0.0, -1.0) } where (axis.length_squared() - 1.0).abs() <= 1e-9
+pub Tube is Json
 
 pub fn Tube.move_toward(edit self, target: Point) {
   @axis = from_top(target.x.atan2(-target.y).clamp(-widest_tube_angle, widest_tube_angle))
@@ -111,6 +114,7 @@ const furthest_baffle = 0.97
 
 // A straight bar with round ends, which stops both balls and air.
 pub data Baffle { from: Point, to: Point }
+pub Baffle is Json
 
 pub fn Baffle.nearest_to(self, at: Point) -> Point {
   span = @to - @from

@@ -1,6 +1,7 @@
 // The panel of controls beside the stage.
 import icons { Icon }
 import widgets/tabs
+import widgets/toasts
 import ./building { Building }
 import ./lab
 import ./lessons { Lesson }
@@ -73,14 +74,21 @@ view Speeds() {
 view Lessons() {
   live current = Lesson.all.first_where(lesson => lesson.setup() == lab.chosen)
 
+  action open(lesson: Lesson) {
+    overlap if running
+
+    replaced = if @current is none { some(lab.chosen) } else { none }
+    lab.choose(lesson.setup())
+    own = replaced else return
+    if await toasts.show_with_button("The lesson replaced your machine.", "Undo") {
+      lab.choose(own)
+    }
+  }
+
   <section aria-label="Things to try">
     <div class="lessons">
       for lesson in Lesson.all {
-        <button
-          class="small"
-          aria-pressed={@current == lesson}
-          on.click={lab.choose(lesson.setup())}
-        >
+        <button class="small" aria-pressed={@current == lesson} on.click={open(lesson)}>
           {lesson.label}
         </button>
       }

@@ -1,4 +1,6 @@
 // What the people at the page have chosen, and how their experiment is going.
+import json { Json }
+import storage
 import ./experiment { Experiment }
 import ./lessons { Lesson }
 import ./notebook { Entry }
@@ -7,7 +9,16 @@ import ./trial { Trial }
 import ./watching
 import ./wording
 
-pub var chosen: Setup = Lesson.well_mixed.setup()
+// What outlasts a reload. It's this tab's alone, so the next class at the computer starts afresh.
+data Work { setup: Setup, entries: List<Entry> }
+Work is Json
+
+live saved =
+  storage.slot("work", Work { setup: Lesson.well_mixed.setup(), entries: [] }, area: :session)
+
+fn save() { @saved.set(Work { setup: @chosen, entries: @entries }) }
+
+pub var chosen: Setup = @saved.value.setup
 
 // The player starts a new experiment whenever this changes.
 pub var edition = 0
@@ -19,7 +30,7 @@ pub var empty_runs = 0
 pub var caption = ""
 
 // The notebook has the newest experiment first, which may be the one that's running.
-var past_entries: List<Entry> = []
+var past_entries: List<Entry> = @saved.value.entries
 pub live entries = notebook.with_entry(@past_entries, @chosen, @tested)
 
 // A different machine needs draws of its own, so any change starts the count again.
@@ -27,6 +38,7 @@ pub fn choose(setup: Setup) {
   if setup == @chosen { return }
   start_over()
   @chosen = setup
+  save()
 }
 
 // While a part is being dragged, the machines wait. Any other change ends the wait, since it may
@@ -45,10 +57,13 @@ pub fn start_over() {
   @past_entries = @entries
   @edition += 1
   (@tested, @runs, @empty_runs) = (Trial(), 0, 0)
+  save()
 }
 
 pub fn follow(experiment: Experiment) {
+  has_new_look = @tested.looks.size != experiment.trial.looks.size
   if @tested.tally.draws != experiment.trial.tally.draws { @tested = experiment.trial }
+  if has_new_look { save() }
   (@runs, @empty_runs) = (experiment.runs, experiment.empty_runs)
   @caption = wording.caption(experiment.hall, watching.watched)
 }

@@ -279,3 +279,21 @@ test "every kind of change to the machine outlasts a reload" {
     expect whole_machine(tab) == changed
   }
 }
+
+test "the page still works if it can't save, or can't read what it saved" {
+  set_time_limit(2m)
+  tab = test_tabs.open_tab("/")
+  tab.click("Build")
+  tab.click("Reverse")
+  text = tab.stored(:session, "work") else panic("nothing was saved")
+  expect text.contains("[20,19,")
+
+  // A rack with two of one number is refused.
+  tab.store(:session, "work", text.replace("[20,19,", "[20,20,"))
+  tab.reload()
+  expect tab.attribute("Well mixed", "aria-pressed") == "true"
+
+  tab.set_storage_full(true)
+  tab.click("Rushed")
+  expect tab.texts(css("output"))[0] == "2.0 s"
+}

@@ -32,6 +32,12 @@ pub fn Loading.of(numbers: [Number]) -> Loading? {
   Loading { numbers }
 }
 
+// It's saved as a plain list, which is checked as it's read back.
+pub Loading is StandIn {
+  fn stand_in(self) -> List<Number> { @numbers }
+  fn from_stand_in(take value: List<Number>) -> Loading? { Loading.of(value) }
+}
+
 pub fn Loading.reversed(self) -> Loading { Loading { numbers: @numbers.reversed() } }
 
 pub fn Loading.shuffled(self, seed: Int) -> Loading {

@@ -1,6 +1,7 @@
 // The record of experiments. One that was given up is kept too, since showing only those that found
 // something would be a bias of its own.
 import fields
+import json { Json }
 import ./chamber { Blower, Tube }
 import ./loading { Loading }
 import ./setup { Setup }
@@ -19,6 +20,7 @@ pub data Entry {
 }
 
 pub Entry is fields.Fields
+pub Entry is Json
 
 // An experiment is written down once it has had its first look.
 pub fn with_entry(entries: [Entry], setup: Setup, tested: Trial) -> List<Entry> {

@@ -1,4 +1,5 @@
 // Everything that a teacher or a pupil can choose about the machine.
+import json { Json }
 import ./chamber { Baffle, Blower, Tube }
 import ./loading { Loading }
 import ./numbers { Number }
@@ -17,6 +18,8 @@ pub data Setup {
   tube: Tube = Tube {},
   baffles: List<Baffle> = [],
 }
+
+pub Setup is Json
 
 // An ordinary ball's mass is 1.
 pub fn Setup.mass_of(self, number: Number) -> F64 {
