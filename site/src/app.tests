@@ -136,6 +136,17 @@ test "a machine that passes all ten looks is told so, and isn't called fair" {
   expect tab.count(css(".ladder b")) == 10 and tab.count(css(".ladder .failed, .next")) == 0
 }
 
+test "a look's bar is as tall, beside the limit's line, as its chi-square is beside the limit" {
+  set_time_limit(8m)
+  tab = open_page()
+  tab.click("10×")
+  wait(1700ms)
+  (bar, limit) = (tab.bounding_box(css(".ladder b")), tab.bounding_box(css(".limit")))
+  line_height = bar.y + bar.height - limit.y - limit.height
+  figure = tab.texts(css(".ladder b"))[0].to_float() else panic("the bar has no figure")
+  expect figure > 10.0 and (bar.height / line_height * 38.582 - figure).abs() < 1.0
+}
+
 test "a dialog explains the test" {
   set_time_limit(2m)
   tab = open_tab("/")

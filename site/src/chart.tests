@@ -1,3 +1,4 @@
+import random
 import ./tally { tally_of }
 
 test "the scale always has room for the tallest pile" (first: u8, second: u8, rest: u8) {
@@ -27,4 +28,17 @@ test "a column holds exactly one bead for each win" {
   }
 
   expect beads == wins
+}
+
+test "in fair raffles, about one pile in 20 lies outside the band" {
+  var rng = random.new(1), outside = 0
+  for _ in 0..200 {
+    var tally = Tally()
+    for _ in 0..2000 { tally.add(rng.between(1, ball_count)) }
+    outside += tally.counts.count(
+      wins => (F32(wins) - fair_share(tally)).abs() > usual_wobble(tally)
+    )
+  }
+
+  expect 150 < outside < 250
 }

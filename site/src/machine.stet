@@ -96,8 +96,8 @@ pub fn Machine.step(edit self, rig: Rig) {
   claim @tick == old @tick + 1
   claim if old @is_intact(rig) { @is_intact(rig) }
 
-  // No ball crosses a baffle, sinks into one, or passes the wall except through the mouth of the
-  // open tube.
+  // No ball crosses a baffle, sinks into one, or gets out of the chamber except through the mouth
+  // of the open tube.
   claim every ball in @balls {
     any before in old @balls {
       before.number == ball.number
@@ -108,6 +108,12 @@ pub fn Machine.step(edit self, rig: Rig) {
           old @is_gate_open(rig) or old @winner == ball.number,
         )
     }
+  }
+
+  // The balls are moved by the blower and the gate as they really are.
+  claim if old @is_blowing(rig) { tumble called }
+  claim before tumble(_, _, told) {
+    told.is_blowing == old @is_blowing(rig) and told.is_gate_open == old @is_gate_open(rig)
   }
 
   doings = Doings {

@@ -72,6 +72,18 @@ test "the winner ends up in the cup, and the rest stay in the chamber" {
   expect machine.balls.count(ball => ball.at.length() < 0.9) == ball_count - 1
 }
 
+test "the balls are kept flying until the gate opens, however long the mixing" {
+  rig = Rig(Setup { mixing_tenths: each(5, 35, 60, 81, 100) })
+  var machine = started(rig, each(0..3)), last_lift = racked_ticks
+  while not machine.is_gate_open(rig) {
+    machine.step(rig)
+
+    // Without air, the balls lie still within two seconds.
+    if machine.balls.any(ball => ball.velocity.y < -1.5) { last_lift = machine.tick }
+    expect machine.tick - last_lift < ticks_per_second / 2
+  }
+}
+
 test "nothing is drawn if a baffle blocks the tube" {
   lid = Baffle { from: vec2(-0.45, -0.85), to: vec2(0.45, -0.85) }
   expect finished(Rig(Setup { baffles: [lid] }), each(0..10)).winner is none
@@ -114,6 +126,8 @@ fn expect_lawful_run(rig: Rig, seed: Int) {
       is_in_bore = 0.0 < tube.axis.dot(ball.at) < 1.27 and tube.axis.cross(ball.at).abs() < 0.135
       expect ball.at.length() < 0.8951 or (is_in_bore and before.tick >= rig.opening_tick())
       expect (ball.at - from).length() < 3.0 * ball_radius
+      if machine.winner == ball.number { expect tube.holds(ball.at) }
+      if from.length() > 1.0 { expect tube.is_in_line_with(ball.at) }
       for baffle in rig.setup.baffles {
         expect not baffle.separates(from, ball.at)
         expect (ball.at - baffle.nearest_to(ball.at)).length()

@@ -2,6 +2,7 @@
 // can show that.
 import ./hall { Hall, MachineId }
 import ./numbers { Number, ball_count }
+import ./rig
 import ./setup { Setup }
 import ./tally { Tally }
 import ./trial { Trial }
@@ -15,6 +16,11 @@ pub fn caption(hall: Hall, id: MachineId) -> Text {
   } else {
     result == "Machine {id + 1} is loaded" or result == "No ball found the tube" or result == ""
   }
+
+  // It only gives up on a run once the gate has had its whole time.
+  claim (result == "No ball found the tube")
+    == (hall.machines[id].winner is none
+      and hall.machines[id].tick >= hall.rig.opening_tick() + rig.drawing_ticks)
 
   machine = hall.machines[id]
   match hall.rig.phase_at(machine.tick) {
