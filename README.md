@@ -7,8 +7,16 @@ An air-blown raffle machine tumbles 20 numbered balls, while 240 small copies ru
     stet test    # runs the tests, some of them in Chromium
 
 - **Tamper:** shorten the mixing time, or make some balls heavier. Two seconds of mixing is caught at the first look, three and a half usually takes a couple of thousand draws, and six passes.
-- **Build:** drag the balls into any loading order. On the large machine, drag the blower, its aim, the exit tube and up to four baffles, or move them with the arrow keys.
-- **Watch:** click a copy to see it large, point at a column to follow that ball in every machine, and run at up to ten times the speed. Six lessons give places to start, and the notebook compares how many draws each experiment took. It lasts until the page is reloaded.
+- **Build:** drag the balls into any loading order. On the large machine, drag the blower, its aim, the exit tube and up to four baffles, or move them with the arrow keys. A lesson replaces the machine, and offers Undo for ten seconds if it was your own.
+- **Watch:** click a copy to see it large, point at a column to read that ball's wins and follow it in every machine, and run at up to ten times the speed. Tab reaches the columns too, and a slider that chooses the large machine. Six lessons give places to start, and the notebook compares how many draws each experiment took to catch.
+
+The machine and the notebook last until the tab is closed. A reload starts the count again, and the notebook keeps the experiment that was running as it stood at its latest look.
+
+## Open questions
+- **Should the work outlast the tab?** It doesn't, so that the next class at a shared computer starts afresh. Keeping it would let a teacher build a machine the day before, but would need a way to clear the notebook.
+- **Should every change have an Undo?** Only a lesson has one. "In order", "Shuffle" and "Remove one" can't be taken back.
+- **What of a ball that's only partly in the tube when its 2.5 seconds are up?** It isn't drawn. It's put back through the shut gate, or stays in the mouth if a baffle is in the way, and the run counts as empty. That's about one run in 800 of machines built at random. The gate could wait for it.
+- **Should the test single out the loading order?** It only asks whether every number is equally likely. A second test, of the four rows, could catch a slight effect of the loading sooner, but the two would have to share the one false alarm in 20.
 
 ## The test
 It looks at the tally ten times: at 200, 400, 700, 1,000, 1,500, 2,000, 3,000, 5,000, 7,000 and 10,000 draws. A look fails if chi-square is over 38.582, which luck does about once in 200 times. So at most about one fair experiment in 20 is accused. The test asks whether every number is equally likely, and can't say whether the loading or a weight is to blame.
@@ -17,25 +25,27 @@ Any change to the machine starts a new experiment. A run in which no ball finds 
 
 ## The rules
 These are proved:
-- **Each machine has exactly one ball of every number,** at every tick and in any loading order. The balls start in the rack in that order, with their own weights.
-- **A ball is drawn only when it's in the tube,** which means clear of the wall and between the tube's sides, to a thousandth of the chamber's radius. The blower is on for the whole mixing time, and only then does the gate open. While it's open, a ball that's in the tube always means a draw, and a run's winner never changes.
-- **A ball's center passes the wall only through the mouth of the open tube, and never crosses a baffle.** This holds because every move is checked as it's made, and one that breaks the rule is undone. That happens when a ball is squeezed into a wedge of baffles. The formula for whether a path crosses a baffle is only tested.
+- **Each machine has exactly one ball of every number,** at every tick and in any loading order. The balls start in the rack's places in that order, with their own weights. Where those places are is only tested.
+- **A ball is drawn only when it's in the tube,** which means clear of the wall and between the tube's sides, to a thousandth of the chamber's radius. The blower is switched on for the whole mixing time, and only then does the gate open. While it's open, a ball that's in the tube always means a draw, and a run's winner never changes. That the air keeps the balls flying, and that the winner stays in the tube, are only tested.
+- **A ball's center leaves the chamber only through the mouth of the open tube, and never crosses a baffle. No move leaves a ball sunk in a baffle** by more than 5% of its width. This holds because every move is checked as it's made, and one that breaks the rule is undone. That happens when a ball is squeezed into a tight corner. The formulas for crossing a baffle and for sinking into one are only tested, and so is a ball's way back in from the tube.
 - **Every run reports once, when it's over, and its winner's number is the one that's counted.** Draws land in the order they were reported. No run is lost, no draw is made up, and an experiment's machine never changes.
 - **Bias is reported exactly when a planned look has failed.** Looks come only at the ten numbers of draws above, none that's due is skipped, and later draws can't change a final verdict.
-- **The verdict's words follow the test.** They are "Bias found at", with the look that failed, exactly when one has. Otherwise they are "Too few draws" under 200, "No bias found yet" under 10,000, and then "No bias found". The explanation begins with the matching words, and the notebook has the same verdict. A caption names a ball only if that machine drew it.
+- **The verdict's words follow the test.** They are "Bias found at", with the look that failed, exactly when one has. Otherwise they are "Too few draws" under 200, "No bias found yet" under 10,000, and then "No bias found". The explanation begins with the matching words, and the notebook has the same verdict. A caption names a ball only if that machine drew it, and says that none found the tube only when the gate's time is up.
 - **A look fails exactly when chi-square is over the limit,** worked out in whole numbers. A perfectly even tally never fails, and one of 1,000 draws or more in which some ball has never won always does.
 - **A row's share is that of the balls that were loaded in it,** to the nearest percent, and each draw belongs to one row.
 
-The proofs stop at the values and words that the views are given, so what reaches the screen is only tested. They say nothing of a tally so large that chi-square's sum would overflow, but a look has at most 10,000 draws, which is far too few for that. Four small claims also rest on Stet's experimental model of a page: an experiment takes its seed from `Seeds`, that port gives a random one, and neither the buttons for speed nor those for the chart's order call `start_over`.
+The proofs stop at the values and words that the views are given, so what reaches the screen is only tested. They say nothing of a tally so large that chi-square's sum would overflow, but a look has at most 10,000 draws, which is far too few for that. Six small claims also rest on Stet's experimental model of a page: the balls are moved while the blower is on, the code that moves them is told the truth about the blower and the gate, an experiment takes its seed from `Seeds`, that port gives a random one, and neither the buttons for speed nor those for the chart's order call `start_over`.
 
 That the tube's axis has a length of 1 is checked at run time, whenever the tube is placed. The proofs about the tube rely on it.
 
 These are only tested:
 - **The way of watching never changes the draws or the count.** That's the speed, the chart's order, the machine shown large, the ball picked out and the window's size. A test changes them all, and compares the page with the same experiment run unwatched.
 - **Any change to the machine starts the count again,** and "Run again" gives new draws. No two runs have the same start.
-- Balls bounce off the wall and off each of four baffles, don't jump, and keep their momentum in a collision. Baffles turn the air, and a blocked tube draws nothing.
+- Balls bounce off the wall and off each of four baffles, don't jump, and keep their momentum in a collision. Baffles turn the air, and nothing is drawn through a blocked tube or a gap that's an eighth narrower than a ball.
+- Moving a baffle keeps its shape, and a drag undoes nothing that someone else changes meanwhile. Every kind of change outlasts a reload.
 - The numbers are only paint: with the same start and weights, the same place wins whichever ball is in it.
 - The limit matches the chi-square curve, fair draws are accused in under 5% of trials, and the page is right about how large an edge could still be hiding.
+- The chi-square that's shown for a look is over the limit that's shown just when that look fails. To keep it so, a pass at 38.5 is labeled 38.
 - The lessons turn out as described, for one seed each.
 - What the page shows. Tests read all four verdicts, the wins, the rows' shares, the looks and the empty runs. They look in the picture for the machines, balls, numerals, air, baffles, flying draws and chart.
 
@@ -52,4 +62,4 @@ It's all in site/src. The balls move on the CPU, where the claims are about the 
 | The picture | scene, layout, machines, cabinet, marble, numerals, wisps, streak, flights, chart, paint |
 | The page | app, lab, watching, seeds, player, controls, tampering, building, handles, swatch, chart_panel, verdict_panel, notebook_dialog |
 
-The page uses Stet's look, icons, tabs, dialog, tooltips, sortable and data_table. The machine's handles don't use extra/sortable/dragging, since there a finger has to rest before it can drag. They don't use widgets/shortcuts either, since their arrow keys belong to the handle that has the focus.
+The page uses Stet's look, icons, tabs, dialog, tooltips, toasts, sortable and data_table. The chart's columns have no tooltips, since one keeps the words that it opened with while the wins go up. The machine's handles don't use extra/sortable/dragging, since there a finger has to rest before it can drag. They don't use widgets/shortcuts either, since their arrow keys belong to the handle that has the focus.
