@@ -15,7 +15,7 @@ The machine and the notebook last until the tab is closed. A reload starts the c
 ## Open questions
 - **Should the work outlast the tab?** It doesn't, so that the next class at a shared computer starts afresh. Keeping it would let a teacher build a machine the day before, but would need a way to clear the notebook.
 - **Should every change have an Undo?** Only a lesson has one. "In order", "Shuffle" and "Remove one" can't be taken back.
-- **What of a ball that's only partly in the tube when its 2.5 seconds are up?** It isn't drawn. It's put back through the shut gate, or stays in the mouth if a baffle is in the way, and the run counts as empty. That's about one run in 800 of machines built at random. The gate could wait for it.
+- **What of a ball that's only partly in the tube when its 2.5 seconds are up?** It isn't drawn. It's put back through the shut gate, or stays in the mouth if a baffle is in the way, and the run counts as empty. In machines built at random, about one run in 800 ends with a ball's center already past the wall. The gate could wait for it.
 - **Should the test single out the loading order?** It only asks whether every number is equally likely. A second test, of the four rows, could catch a slight effect of the loading sooner, but the two would have to share the one false alarm in 20.
 
 ## The test
