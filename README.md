@@ -7,21 +7,26 @@ An air-blown raffle machine tumbles 20 numbered balls, while 240 small copies ru
     stet test    # runs the tests, some of them in Chromium
 
 - **Tamper:** shorten the mixing time, or make some balls heavier. Two seconds of mixing is caught at the first look, three and a half usually takes a couple of thousand draws, and six passes.
-- **Build:** drag the balls into any loading order. On the large machine, drag the blower, its aim, the exit tube and up to four baffles, or move them with the arrow keys. A lesson replaces the machine, and offers Undo for ten seconds if it was your own.
+- **Build:** drag the balls into any loading order. On the large machine, drag the blower, its aim, the exit tube and up to four baffles, or move them with the arrow keys. A lesson replaces the machine, and offers Undo for ten seconds if it was your own. Only lessons have Undo.
 - **Watch:** click a copy to see it large, point at a column to read that ball's wins and follow it in every machine, and run at up to ten times the speed. Tab reaches the columns too, and a slider that chooses the large machine. Six lessons give places to start, and the notebook compares how many draws each experiment took to catch.
 
-The machine and the notebook last until the tab is closed. A reload starts the count again, and the notebook keeps the experiment that was running as it stood at its latest look.
-
-## Open questions
-- **Should the work outlast the tab?** It doesn't, so that the next class at a shared computer starts afresh. Keeping it would let a teacher build a machine the day before, but would need a way to clear the notebook.
-- **Should every change have an Undo?** Only a lesson has one. "In order", "Shuffle" and "Remove one" can't be taken back.
-- **What of a ball that's only partly in the tube when its 2.5 seconds are up?** It isn't drawn. It's put back through the shut gate, or stays in the mouth if a baffle is in the way, and the run counts as empty. In machines built at random, about one run in 800 ends with a ball's center already past the wall. The gate could wait for it.
-- **Should the test single out the loading order?** It only asks whether every number is equally likely. A second test, of the four rows, could catch a slight effect of the loading sooner, but the two would have to share the one false alarm in 20.
+Work lasts for the tab alone, so the next class at a shared computer starts afresh. That's the machine, the notebook, and a study's plan and results. A reload starts the count again, and the notebook keeps the experiment that was running as it stood at its latest look.
 
 ## The test
-It looks at the tally ten times: at 200, 400, 700, 1,000, 1,500, 2,000, 3,000, 5,000, 7,000 and 10,000 draws. A look fails if chi-square is over 38.582, which luck does about once in 200 times. So at most about one fair experiment in 20 is accused. The test asks whether every number is equally likely, and can't say whether the loading or a weight is to blame.
+It looks at the tally ten times: at 200, 400, 700, 1,000, 1,500, 2,000, 3,000, 5,000, 7,000 and 10,000 draws. A look fails if chi-square is over 38.582, which luck does about once in 200 times. So at most about one fair experiment in 20 is accused. The test asks whether every number is equally likely, and can't say whether the loading or a weight is to blame. There's no second test.
 
-Any change to the machine starts a new experiment. A run in which no ball finds the tube within 2.5 seconds isn't a draw, and the page says how many there were. Runs are counted in a fixed order, so that quick winners don't come first.
+Any change to the machine starts a new experiment. A run in which no ball finds the tube within 2.5 seconds isn't a draw, and the page says how many there were. The gate doesn't wait for a ball that's only partly in the tube, which is put back, or stays in the mouth if a baffle is in the way. Runs are counted in a fixed order, so that quick winners don't come first.
+
+## Studies
+One experiment gives a noisy answer, so a study repeats it and compares machines.
+
+- **The plan** has one to four different machines, lettered from A, and 5, 10 or 20 repeats for all. Machines that differ only in an extra weight that no ball carries are the same. Any other difference counts, even one that their descriptions don't show, such as where a baffle is.
+- **The machines take turns,** and each repeat is an ordinary experiment with fresh starts. It's *caught* when a look fails, *not caught* when all ten pass, and has *too few draws* if fewer than 200 of its first 1,000 runs have a winner. Its draws are exactly those of that last look, or of those 1,000 runs, counting any that are still flying to the chart.
+- **While a study runs,** every way of watching works. The plan is fixed, "Run again" and all that changes the machine are disabled, and a lesson's Undo is withdrawn. Like any experiment, it waits while the tab is hidden.
+- **"Stop" or a reload ends it for good,** and keeps its finished repeats. However it ends, the machine from before "Start" comes back, and begins a new experiment.
+- **The results** have a row for each machine, with a dot for each finished repeat. They stay until the next "Start", and keep their own letters if the plan is changed. Only a completed study sums up a machine, with "Caught in 7 of 10" and then "Too few draws to say" if any repeat ended so, or else the earliest look by which at least half of all its repeats were caught, or else "Fewer than half were caught".
+- **The notebook** has each repeat that had a look, marked with its study, letter and repeat. That includes one that was cut short, which has no dot and no line in the CSV.
+- **The CSV** has the finished repeats in the order run, and can be downloaded while the study is still going.
 
 ## The rules
 These are proved:
