@@ -280,6 +280,21 @@ test "dragging a ball in the rack changes where it begins" {
   expect tab.name_of(css("#chart > :first-child")) == "Ball 1, from row 1: 0 wins"
 }
 
+test "the balls to make heavier are laid out as in the rack, however it's loaded" {
+  set_time_limit(2m)
+  tab = open_tab("/")
+  expect tab.texts(css(".balls b"))[..6] == ["16", "17", "18", "19", "20", "11"]
+
+  tab.click("Build")
+  tab.click("Shuffle")
+  racked = tab.texts(css(".rack b"))
+  tab.click("Tamper")
+  expect tab.texts(css(".balls b")) == racked
+
+  tab.click(css(".balls > :first-child"))
+  expect tab.texts(css(".heavy")) == [racked[0]]
+}
+
 test "the chart colors each number by where it began, and can be put in that order" {
   set_time_limit(8m)
   tab = open_page()

@@ -2,7 +2,7 @@
 import extra/sortable { Move, Sortable }
 import ./chamber
 import ./lab
-import ./loading { Loading }
+import ./loading { Loading, flip_rows }
 import ./numbers { Number }
 import ./parts
 import ./setup { Setup }
@@ -75,14 +75,4 @@ fn rearrange(move: Move<Number>) {
   var shown = flip_rows(lab.chosen.loading.numbers)
   move.apply(edit shown, number => number)
   load(Loading.of(flip_rows(shown)) else panic("a drag lost a ball"))
-}
-
-// The rack is loaded from the bottom row, but the page lists it from the top.
-fn flip_rows(numbers: [Number]) -> List<Number> {
-  List.filled_by(
-    numbers.size,
-    at => numbers[
-      (loading.rows - 1 - at / loading.columns) * loading.columns + at % loading.columns
-    ],
-  )
 }

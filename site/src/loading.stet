@@ -51,3 +51,8 @@ pub fn Loading.place_of(self, number: Number) -> Place {
 
   @numbers.find(number) else panic("a loading has every number")
 }
+
+// The rack is loaded from the bottom row, but the page lists it from the top.
+pub fn flip_rows(numbers: [Number]) -> List<Number> {
+  List.filled_by(numbers.size, at => numbers[(rows - 1 - at / columns) * columns + at % columns])
+}

@@ -1,6 +1,7 @@
 // The pupils' controls, for spoiling a raffle.
 import ./lab
-import ./numbers { Number, ball_count }
+import ./loading { flip_rows }
+import ./numbers { Number }
 import ./setup { Setup }
 import ./swatch { Swatch }
 import ./wording
@@ -26,7 +27,7 @@ pub view Tampering() {
   <section>
     <h2>"Pick balls to make heavier"</h2>
     <div class="balls">
-      for number in 1..=ball_count { <WeightButton number={number}/> }
+      for number in flip_rows(@setup.loading.numbers) { <WeightButton number={number}/> }
     </div>
     <label>
       <span>"Extra weight" <output>"+{@setup.extra_percent}%"</output></span>
