@@ -1,4 +1,4 @@
-import test_tabs { css, open_tab, role, wait }
+import test_tabs { BoundingBox, css, open_tab, role, wait }
 import ./looking {
   color_in_large_machine, color_in_window, draw_after, hue_of, open_page, racked_hue,
 }
@@ -210,6 +210,20 @@ test "the tube and the blower go where they're dragged, and the machines wait me
   expect hue_of(color_in_large_machine(tab, -0.73 + 0.15, 0.98)) == :yellow
   expect hue_of(color_in_large_machine(tab, 0.15, 1.22)) == :dark
   expect racked_hue(tab, 0, 3) == :red and racked_hue(tab, 4, 3) == :pink
+}
+
+test "a cone joins the aim's handle to the blower, wherever it's aimed" {
+  set_time_limit(8m)
+  tab = open_page()
+  tab.click(each("Well mixed", "Lopsided"))
+  wait(200ms)
+  for _ in 0..12 {
+    (cone, aim) = (tab.bounding_box(css(".aim-cone")), tab.bounding_box(css(".handle.aim")))
+    dot = BoundingBox { x: aim.x + 13.0, y: aim.y + 13.0, width: 2.0, height: 2.0 }
+    expect cone.overlaps(dot) and cone.overlaps(tab.bounding_box("Move the blower"))
+    expect max(cone.width, cone.height) < 140.0
+    tab.press_in(css(".handle.aim"), "right")
+  }
 }
 
 test "a baffle can be added, moved by the keys and removed" {

@@ -14,3 +14,5 @@
 .outer { width: 0.44em; height: 0.44em; }
 .outer::after { position: absolute; inset: 0; width: auto; height: auto; border: 1.5px dashed #ecc985; background: none; opacity: 0.45; }
 .aim::after { border-color: #9fc4ff; box-shadow: 0 0 0 2px rgb(17 20 42 / 60%); }
+.aim-cone { position: absolute; translate: 0 -50%; transform-origin: left; overflow: visible; pointer-events: none; }
+.aim-cone path { fill: rgb(159 196 255 / 18%); stroke: #9fc4ff; stroke-width: 1.5px; vector-effect: non-scaling-stroke; }

@@ -8,7 +8,27 @@ import ./parts { Grip }
 const key_step = 0.06
 
 pub view Handles(seat: Seat) {
+  <AimCone seat={seat}/>
   for grip in parts.grips_of(lab.chosen) key grip.label() { <Handle grip={grip} seat={seat}/> }
+}
+
+// Joins the blower's mouth to the handle that aims it. One line would hide the racked balls'
+// numbers, so it's a cone whose sides pass round them.
+view AimCone(seat: Seat) {
+  mouth = seat.point(lab.chosen.blower.nozzle() - lab.chosen.blower.heading() * 0.1)
+  span = seat.point(Grip.aim.position(lab.chosen)) - mouth
+
+  <svg
+    class="aim-cone"
+    viewBox="0 0 65 22"
+    aria-hidden="true"
+    style.left="{mouth.x}px"
+    style.top="{mouth.y}px"
+    style.width="{span.length()}px"
+    style.rotate="{span.y.atan2(span.x)}rad"
+  >
+    <path d="M0 0H10L65 7V15L10 22H0"/>
+  </svg>
 }
 
 // Where the pointer and the grip were when a drag began. Measuring from there means that a part
