@@ -419,6 +419,22 @@ test "the notebook lists each experiment that had a look, with the setup that it
   ]
 }
 
+test "in a short window, every control can be seen without scrolling" {
+  set_time_limit(8m)
+  tab = open_page()
+  for height in [600, 660, 741] {
+    tab.resize(1024, height)
+    for job in ["Tamper", "Build"] {
+      tab.click(job)
+      footer = tab.bounding_box(css("aside footer"))
+      expect tab.bounding_box(css("h1")).y > 0.0
+      for box in tab.bounding_boxes(css(".jobs :is(button, input)")) {
+        expect box.y + box.height <= footer.y and box.width >= 24.0
+      }
+    }
+  }
+}
+
 test "on a phone the page doesn't spill sideways, and the machines are still drawn" {
   set_time_limit(8m)
   tab = open_page()

@@ -20,6 +20,19 @@ aside :global(.buttons button) { flex: 1; padding-inline: 6px; }
 .lessons [aria-pressed="true"] { color: #11142a; background: #ecc985; }
 aside .question { min-height: 2.8em; font-style: italic; color: #d5d9ea; }
 
+/* A short window packs the controls closer, so that none has to be scrolled to. */
+@media (min-width: 961px) and (max-height: 740px) {
+  aside { --ball-size: 28px; gap: 5px; padding-top: 8px; }
+  h1 { margin-bottom: 2px; font-size: 1.35rem; }
+  aside :global(p) { font-size: 0.8rem; line-height: 1.25; }
+  aside :global(section), footer, .jobs { gap: 4px; }
+  aside :global(label) { gap: 0; }
+  .lessons { grid-template-columns: repeat(3, auto); gap: 3px; }
+  .lessons button { padding-inline: 2px; font-size: 0.82rem; }
+  aside .question { min-height: 2.5em; }
+  footer { padding: 5px 0 8px; border-top: 1px solid #1e2542; }
+}
+
 @media (max-width: 960px) {
   aside { display: contents; }
   aside > :global(*) { margin-inline: 16px; }
