@@ -6,12 +6,14 @@ import ./building { Building }
 import ./lab
 import ./lessons { Lesson }
 import ./notebook_dialog { NotebookDialog }
+import ./studying { Studying }
 import ./tampering { Tampering }
 import ./watching { Speed }
 
 table Job | label: Str {
   tamper  | "Tamper"
   build   | "Build"
+  study   | "Study"
 }
 
 pub view Controls() {
@@ -40,6 +42,7 @@ pub view Controls() {
       match @job {
         :tamper => <Tampering/>
         :build => <Building/>
+        :study => <Studying/>
       }
     </tabs.Panel>
     <footer>

@@ -4,19 +4,20 @@ import storage
 import ./experiment { Experiment }
 import ./lessons { Lesson }
 import ./notebook { Entry }
+import ./planning { Plan, Position, RepeatCount }
 import ./setup { Setup }
 import ./trial { Trial }
 import ./watching
 import ./wording
 
 // What outlasts a reload. It's this tab's alone, so the next class at the computer starts afresh.
-data Work { setup: Setup, entries: List<Entry> }
+data Work { setup: Setup, entries: List<Entry>, plan: Plan = Plan() }
 Work is Json
 
 live saved =
   storage.slot("work", Work { setup: Lesson.well_mixed.setup(), entries: [] }, area: :session)
 
-fn save() { @saved.set(Work { setup: @chosen, entries: @entries }) }
+fn save() { @saved.set(Work { setup: @chosen, entries: @entries, plan: @plan }) }
 
 pub var chosen: Setup = @saved.value.setup
 
@@ -66,4 +67,26 @@ pub fn follow(experiment: Experiment) {
   if has_new_look { save() }
   (@runs, @empty_runs) = (experiment.runs, experiment.empty_runs)
   @caption = wording.caption(experiment.hall, watching.watched)
+}
+
+// ## Studies
+
+// This is for the next study.
+pub var plan: Plan = @saved.value.plan
+
+// Returns false if the plan refuses the machine.
+pub fn add_to_plan() -> Bool {
+  is_added = @plan.add(@chosen)
+  save()
+  is_added
+}
+
+pub fn remove_from_plan(position: Position) {
+  @plan.remove(position)
+  save()
+}
+
+pub fn plan_repeats(count: RepeatCount) {
+  @plan.repeats = count
+  save()
 }

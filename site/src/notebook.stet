@@ -48,6 +48,12 @@ pub fn with_entry(entries: [Entry], setup: Setup, tested: Trial) -> List<Entry> 
   [entry] + entries
 }
 
+// What an entry says of its machine, in one line.
+pub fn describe(setup: Setup) -> Text {
+  heavy = if setup.heavy.is_empty() { "none heavy" } else { "heavy {heavy_balls(setup)}" }
+  "{wording.mixing_time(setup)} · {heavy} · {build(setup)}"
+}
+
 fn heavy_balls(setup: Setup) -> Text {
   if setup.heavy.is_empty() { return "None" }
   "{setup.heavy.map(number => "{number}").join(", ")} (+{setup.extra_percent}%)"
