@@ -10,18 +10,24 @@ import ./trial { Trial }
 
 pub const flight_ticks = ticks_per_second * 12 / 10
 
+// A study gives up on a machine that can't fill the first look in this many runs.
+pub const early_runs = 1000
+
 // A draw that's on its way to the chart. It's counted when it lands.
 pub data Flight { machine: MachineId, number: Number, launch_tick: Int }
 
+// `early_wins` has the winners of the early runs, from the moment that each is reported.
 pub type Experiment {
   pub readonly hall: Hall,
   pub readonly flights: List<Flight> = [],
   pub readonly trial: Trial = Trial(),
   pub readonly runs: Size = 0,
   pub readonly empty_runs: Size = 0,
+  pub readonly early_wins: Tally = Tally(),
 }
   // No run is lost, and no draw is made up.
   claim @runs == @trial.tally.draws + @flights.size + @empty_runs
+  claim if @runs <= early_runs { @early_wins.draws == @runs - @empty_runs }
   claim every method { identical(@hall.rig, old @hall.rig) }
 
 pub fn Experiment.new(setup: Setup, seed: Int) -> Experiment {
@@ -53,6 +59,18 @@ spec fn has_landed_in_order(
     }
 }
 
+spec fn early_winners(earlier_runs: Int, outcomes: [Outcome]) -> List<Number> {
+  winners_of(outcomes[..min(max(1000 - earlier_runs, 0), outcomes.size)])
+}
+
+spec fn has_gained(before: Tally, after: Tally, winners: [Number]) -> Bool {
+  after.draws == before.draws + winners.size
+    and (if winners.is_empty() { identical(after, before) })
+    and every number: Number {
+      after.wins(number) == before.wins(number) + winners.count_of(number)
+    }
+}
+
 pub fn Experiment.step(edit self) {
   // The winners that are reported join the draws in flight, and are counted in that order, each
   // under the number that's painted on it.
@@ -61,24 +79,31 @@ pub fn Experiment.step(edit self) {
   claim @runs == old @runs + reported.size
   claim has_landed_in_order(waiting, old @trial.tally, @trial.tally, @flights)
 
+  // The early wins gain the winners of those runs that are among the first 1,000, and no others.
+  claim has_gained(old @early_wins, @early_wins, early_winners(old @runs, reported))
+
   // No draw is left in the air.
   claim if @flights.first() is some(next) { @hall.tick - next.launch_tick < flight_ticks }
 
   outcomes = @hall.step()
+  @report(outcomes)
+  while @flights.first() is some(flight) and @hall.tick - flight.launch_tick >= flight_ticks {
+    invariant has_landed_in_order(waiting, old @trial.tally, @trial.tally, @flights)
+
+    @trial.record(@flights.remove(0).number)
+  }
+}
+
+fn Experiment.report(edit self, outcomes: [Outcome]) {
   for at, outcome in outcomes {
     invariant numbers_of(@flights) == numbers_of(old @flights) + winners_of(outcomes[..at])
 
     @runs += 1
     if outcome.winner is some(number) {
       @flights.push(Flight { machine: outcome.machine, number, launch_tick: @hall.tick })
+      if @runs <= early_runs { @early_wins.add(number) }
     } else {
       @empty_runs += 1
     }
-  }
-
-  while @flights.first() is some(flight) and @hall.tick - flight.launch_tick >= flight_ticks {
-    invariant has_landed_in_order(waiting, old @trial.tally, @trial.tally, @flights)
-
-    @trial.record(@flights.remove(0).number)
   }
 }

@@ -2,6 +2,20 @@ import vectors { vec2 }
 import ./chamber { Baffle }
 import ./loading { Loading }
 
+// An experiment that has had some empty runs and then these winners, which are all still flying.
+pub fn scripted(empty_runs: Int, winners: [Number]) -> Experiment {
+  var experiment = Experiment(Setup {}, 1)
+  experiment.report(List.filled(empty_runs, Outcome { machine: 0, winner: none }))
+  experiment.report(winners.map(winner => Outcome { machine: 0, winner }))
+  experiment
+}
+
+// A scripted experiment's winners land long before its machines report any of their own.
+pub fn landed(take experiment: Experiment) -> Experiment {
+  while not experiment.flights.is_empty() { experiment.step() }
+  experiment
+}
+
 fn after_runs(setup: Setup, runs: Int) -> Experiment {
   var experiment = Experiment(setup, 1)
   while experiment.runs - experiment.flights.size < runs { experiment.step() }

@@ -1,4 +1,5 @@
 // How often each number has been drawn, and how far that is from a fair share.
+import json { Json }
 import ./numbers { Number, ball_count }
 
 // This is the table value that chi-square exceeds by chance once in 200 times, for the 19 degrees
@@ -8,6 +9,8 @@ pub const limit_in_thousandths = 38_582
 pub type Tally { pub readonly counts: List<Size>, pub readonly draws: Size }
   where counts.size == ball_count
   claim @draws == @counts.sum()
+
+pub Tally is Json
 
 pub fn Tally.new() -> Tally {
   claim result.draws == 0
