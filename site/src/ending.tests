@@ -11,6 +11,17 @@ pub fn nine_each_but(first: Int, second: Int) -> List<Number> {
   winners
 }
 
+// How a repeat ends if its draws are even, except that ball 1 wins the last 200 of this many.
+pub fn caught_at(draws: Int) -> Ending { ending_after(0, in_turn(draws - 200) + List.filled(200, 1)) }
+
+pub fn not_caught() -> Ending { ending_after(0, in_turn(10_000)) }
+
+pub fn too_few(draws: Int) -> Ending { ending_after(1000 - draws, in_turn(draws)) }
+
+pub fn ending_after(empty_runs: Int, winners: [Number]) -> Ending {
+  Ending.of(landed(scripted(empty_runs, winners))) else panic("it hasn't ended")
+}
+
 test "199 winners in 1,000 runs are too few, and those still flying are among its draws" {
   expect Ending.of(scripted(800, in_turn(199))) is none
 
