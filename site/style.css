@@ -18,7 +18,9 @@ main {
 .stage > * { position: relative; }
 .stage > canvas { position: absolute; inset: 0; width: 100%; height: 100%; }
 
-#hall { grid-column: 1 / -1; }
+/* The hall gives up some of its room to a study's results. */
+.floor { grid-column: 1 / -1; display: flex; min-height: 0; }
+#hall { position: relative; flex: 1; }
 #hall.over-copy { cursor: zoom-in; }
 #hall > .alert { position: absolute; inset: 40% 20% auto; }
 .caption {
@@ -39,5 +41,8 @@ dialog.notebook { width: min(950px, 94vw); max-width: none; }
 /* A narrow window scrolls, with the stage between the title and the controls. */
 @media (max-width: 960px) {
   main { grid-template-columns: minmax(0, 1fr); gap: 12px; height: auto; }
-  .stage { order: -1; grid-template: min(125vw, 62dvh) 240px 220px / minmax(0, 1fr); padding-bottom: 12px; }
+  .stage { order: -1; grid-template: auto 240px 220px / minmax(0, 1fr); padding-bottom: 12px; }
+  .floor { display: block; }
+  #hall { height: min(125vw, 62dvh); }
+  #hall:has(+ #results) { height: min(125vw, 42dvh); }
 }

@@ -10,6 +10,7 @@ import ./handles { Handles }
 import ./lab
 import ./layout
 import ./player
+import ./results_panel { ResultsPanel }
 import ./seeds { RandomSeeds, Seeds }
 import ./verdict_panel { VerdictPanel }
 import ./watching
@@ -25,7 +26,10 @@ view Page() {
         aria-label="A large raffle machine, ringed by 240 small copies"
         on.mount={await player.play(element)}
       ></canvas>
-      <Hall/>
+      <div class="floor">
+        <Hall/>
+        if lab.latest_study is some(shown) { <ResultsPanel shown={shown}/> }
+      </div>
       <ChartPanel tally={lab.tested.tally} loaded={lab.chosen.loading}/>
       <VerdictPanel tested={lab.tested} runs={lab.runs} empty_runs={lab.empty_runs}/>
     </div>

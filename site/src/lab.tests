@@ -8,9 +8,9 @@ with test_tabs
 const seed = 77
 
 // With this the page's experiment is known, so a test can run the same one beside it.
-type KnownSeed {}
+pub data KnownSeed {}
 
-KnownSeed is Seeds {
+pub KnownSeed is Seeds {
   fn next(self) -> Int { seed }
 }
 

@@ -4,13 +4,15 @@ import widgets/dialog
 import ./notebook { Entry }
 
 pub view NotebookDialog(entries: List<Entry>, on.close) {
+  live has_repeats = entries.any(entry => entry.mark != "")
   live columns = [
     column("number", "No.", width: 64, numeric: true),
     column("mixing", "Mixing", width: 136),
-    column("heavy", "Heavy balls", width: 160, cell_class: "wrap"),
-    column("build", "Build", width: 204, cell_class: "wrap"),
+    column("heavy", "Heavy balls", width: 140, cell_class: "wrap"),
+    column("build", "Build", width: 136, cell_class: "wrap"),
+    column("mark", "Study", hidden: not @has_repeats, width: 112, cell_class: "wrap"),
     column("draws", "Draws", width: 84, numeric: true),
-    column("caught_at", "Verdict", width: 240),
+    column("caught_at", "Verdict", width: 224),
   ]
   live table = data_table.table(entries, entry => "{entry.number}", @columns, is_paged: false)
 

@@ -9,3 +9,4 @@ section .refusal { color: #f2c879; }
 
 .launch { display: flex; align-items: center; gap: 6px; }
 .launch .segmented button { padding-inline: 7px; }
+.launch .primary { flex: 1; }

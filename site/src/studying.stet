@@ -25,8 +25,18 @@ pub view Studying() {
           </button>
         }
       </div>
+      <button class="primary small" disabled={lab.plan.machines.is_empty()} on.click={start()}>
+        "Start"
+      </button>
     </div>
   </section>
+}
+
+// On a phone the stage is far above these controls.
+fn start() {
+  lab.start_study()
+  Window.focus("results")
+  Window.scroll_to("hall")
 }
 
 view AddMachine() {

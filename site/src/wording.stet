@@ -5,7 +5,7 @@ import ./numbers { Number, ball_count }
 import ./rig
 import ./setup { Setup }
 import ./tally { Tally }
-import ./trial { Trial }
+import ./trial { Trial, Verdict }
 
 pub fn mixing_time(setup: Setup) -> Text { "{(F64(setup.mixing_tenths) / 10.0).to_fixed(1)} s" }
 
@@ -42,7 +42,11 @@ pub fn headline(tested: Trial) -> Text {
     if look.is_too_uneven() { result == "Bias found at {look.draws.with_commas()} draws" }
   }
 
-  match tested.verdict() {
+  verdict_words(tested.verdict())
+}
+
+pub fn verdict_words(verdict: Verdict) -> Text {
+  match verdict {
     :too_few_draws => "Too few draws"
     :nothing_yet(_) => "No bias found yet"
     :biased(draws) => "Bias found at {draws.with_commas()} draws"
