@@ -8,3 +8,4 @@ section :global(.sortable-handle) {
   position: absolute; inset: 0; width: 100%; height: 100%; min-width: 0; min-height: 0; margin: 0;
   border-radius: 50%; color: transparent; background: none;
 }
+:global(fieldset:disabled) section :global(.rack) { opacity: 0.5; pointer-events: none; }

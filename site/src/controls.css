@@ -9,6 +9,7 @@ aside :global(p) { margin: 0; font-size: 0.88rem; line-height: 1.4; color: var(-
 aside :global(section), footer { display: grid; gap: 8px; }
 aside :global([role="tablist"]) { flex: none; }
 .jobs { display: grid; gap: 12px; margin: 0; padding: 0; }
+fieldset { display: contents; }
 footer { position: sticky; bottom: 0; margin-top: auto; padding: 8px 0 12px; background: #0d1122; }
 footer .segmented { display: flex; }
 footer .segmented button { flex: 1; }

@@ -39,16 +39,18 @@ pub view Controls() {
       view label(tab) { {tab.label} }
     </tabs.Tabs>
     <tabs.Panel id="jobs" class="jobs">
-      match @job {
-        :tamper => <Tampering/>
-        :build => <Building/>
-        :study => <Studying/>
-      }
+      <fieldset disabled={lab.is_studying}>
+        match @job {
+          :tamper => <Tampering/>
+          :build => <Building/>
+          :study => <Studying/>
+        }
+      </fieldset>
     </tabs.Panel>
     <footer>
       <Speeds/>
       <div class="buttons">
-        <button on.click={lab.start_over()}><Icon name={icons.rotate_ccw}/>"Run again"</button>
+        <button disabled={lab.is_studying} on.click={lab.start_over()}><Icon name={icons.rotate_ccw}/>"Run again"</button>
         <button on.click={@is_reading = true}><Icon name={icons.notebook_pen}/>"Notebook"</button>
       </div>
     </footer>
@@ -88,10 +90,16 @@ view Lessons() {
     }
   }
 
+  task withdraw_undo {
+    run while lab.is_studying
+
+    open.stop()
+  }
+
   <section aria-label="Things to try">
     <div class="lessons">
       for lesson in Lesson.all {
-        <button class="small" aria-pressed={@current == lesson} on.click={open(lesson)}>
+        <button class="small" aria-pressed={@current == lesson} disabled={lab.is_studying} on.click={open(lesson)}>
           {lesson.label}
         </button>
       }

@@ -4,6 +4,7 @@
   width: 28px; height: 28px; min-height: 0; padding: 0; border-radius: 50%;
   translate: -50% -50%; cursor: grab; touch-action: none; background: none;
 }
+.handle:disabled { pointer-events: none; }
 .handle:active { cursor: grabbing; }
 .handle::after {
   content: ""; box-sizing: border-box; width: 12px; height: 12px; border-radius: 50%;

@@ -9,7 +9,10 @@ const key_step = 0.06
 
 pub view Handles(seat: Seat) {
   <AimCone seat={seat}/>
-  for grip in parts.grips_of(lab.chosen) key grip.label() { <Handle grip={grip} seat={seat}/> }
+  // A study drops any drag that's under way, since a disabled handle may never hear it end.
+  for grip in parts.grips_of(lab.chosen) key grip.label() {
+    <Handle key={lab.is_studying} grip={grip} seat={seat}/>
+  }
 }
 
 // Joins the blower's mouth to the handle that aims it. One line would hide the racked balls'
@@ -64,6 +67,7 @@ view Handle(grip: Grip, seat: Seat) {
     class.aim={grip is :aim}
     aria-label={grip.label()}
     data-tip={grip.label()}
+    disabled={lab.is_studying}
     style.left="{@at.x}px"
     style.top="{@at.y}px"
     style.font-size="{seat.radius}px"

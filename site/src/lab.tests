@@ -253,7 +253,7 @@ test "a machine that a lesson has replaced can be had back" {
 }
 
 // All that the page shows of the machine.
-fn whole_machine(tab: BrowserTab) -> (List<Text>, List<BoundingBox>) {
+pub fn whole_machine(tab: BrowserTab) -> (List<Text>, List<BoundingBox>) {
   var words = List<Text>()
   for job in ["Build", "Tamper"] {
     tab.click(job)

@@ -141,3 +141,90 @@ fn reload(tab: BrowserTab) {
   tab.reload()
   tab.set_gpu_drawing(false)
 }
+
+type Way = completing | stopping | reloading
+
+test "a study runs the machine as it was added, and the class's own comes back however it ends" {
+  set_time_limit(8m)
+  tab = open_page()
+  add_lessons(tab, ["Rushed"])
+  tab.click("Tamper")
+  tab.type("Mixing time", "40")
+  tab.click("Build")
+  tab.click("Add a baffle")
+  for at, way in Way.all {
+    tab.click("10×")
+    tab.click("Study")
+    tab.click("Start")
+    tab.click("Tamper")
+    wait_for(tab, "Running A, repeat 2 of 5")
+    expect tab.texts(css("output"))[0] == "2.0 s" and tab.count(css(".handle")) == 3
+    match way {
+      :completing => wait_for(tab, "Completed all 5 repeats")
+      :stopping => tab.click("Stop")
+      :reloading => reload(tab)
+    }
+
+    wait(200ms)
+    expect tab.texts(css("output"))[0] == "4.0 s" and tab.is_enabled("Move baffle 1")
+    expect tab.is_enabled("Mixing time") and tab.is_visible("0 draws")
+    expect notebook_lines(tab).has(
+      "{[1, 6, 7][at]} 2.0 s None standard Study {at + 1}, A, repeat 1 200 Bias found at 200 draws"
+    )
+  }
+}
+
+fn drag_across(tab: BrowserTab, target: Str) {
+  box = tab.bounding_box(target)
+  tab.point_at(css("main"), box.x + 14.0, box.y + 14.0)
+  tab.pointer_down()
+  for step in 1..=3 {
+    tab.point_at(css("main"), box.x + 14.0 + 30.0 * F64(step), box.y + 14.0)
+  }
+
+  tab.pointer_up()
+}
+
+test "while a study runs, nothing changes its plan or its machine" {
+  set_time_limit(8m)
+  tab = open_page()
+  tab.type("Mixing time", "42")
+  add_lessons(tab, ["Baffled"])
+  expect tab.is_visible("Undo")
+  tab.click("Start")
+  wait(200ms)
+  expect not tab.is_visible("Undo") and tab.is_disabled("Run again")
+
+  // The keys can't reach a control that's disabled.
+  before = lab.whole_machine(tab)
+  for job in ["Tamper", "Study", "Build"] {
+    tab.click(job)
+    expect tab.count(css(":is(.lessons, .jobs) :is(button, input):enabled, .handle:enabled")) == 0
+  }
+
+  for target in [css(".rack li", text: "16"), "Move baffle 1", "Move the exit tube"] {
+    drag_across(tab, target)
+  }
+
+  expect lab.whole_machine(tab) == before
+  tab.click("Stop")
+  expect lab.whole_machine(tab) == before
+}
+
+test "a part that someone is holding at the start neither moves nor holds up the study" {
+  set_time_limit(8m)
+  tab = open_page()
+  add_lessons(tab, ["Rushed"])
+  tab.click("10×")
+  wait(200ms)
+  (x, y) = looking.in_large_machine(tab, 0.0, -1.26)
+  tab.finger_down(css("main"), x, y)
+  tab.finger_move(css("main"), x + 30.0, y)
+  tab.click("Start")
+  tab.finger_move(css("main"), x - 150.0, y)
+  wait_for(tab, "Completed all 5 repeats")
+  tab.finger_move(css("main"), x - 160.0, y)
+  tab.finger_up()
+  expect notebook_lines(tab) == rushed_lines("Study 1, A")
+  expect tab.bounding_box("Move the exit tube").x > tab.bounding_box("Move the blower").x + 15.0
+}
