@@ -1,5 +1,10 @@
 // These open the page, and plan and run studies.
+import json
 import test_tabs { BrowserTab, becomes_true, css, open_tab, wait }
+import ./ending { caught_at, not_caught, too_few }
+import ./lessons { Lesson }
+import ./setup { Setup }
+import ./study { study_of }
 import ./lab { KnownSeed }
 import ./looking { open_page }
 import ./seeds { Seeds }
@@ -83,6 +88,22 @@ fn notebook_lines(tab: BrowserTab) -> List<Text> {
   lines
 }
 
+// Reads a machine's dots by the heading that each stands under on the screen.
+fn dots_in_row(tab: BrowserTab, row: Int) -> List<Text> {
+  dots = tab.bounding_boxes(css(".plot li:nth-child({row}) i"))
+  headings = tab.texts(css(".axis small"))
+  var piles = List<Text>()
+  for at, box in tab.bounding_boxes(css(".axis small")) {
+    count =
+      dots.count(dot => box.x <= dot.x and dot.x + dot.width <= box.x + box.width and dot.y > box.y)
+    if count > 0 { piles.push("{count} under {headings[at]}") }
+  }
+
+  piles
+}
+
+const luck = "Luck alone catches a fair machine in up to one repeat in 20."
+
 fn rushed_lines(mark: Str) -> List<Text> {
   List.filled_by(
     5,
@@ -98,10 +119,14 @@ test "the rushed machine is caught at exactly 200 draws in each of five repeats,
   add_lessons(tab, ["Rushed"])
   tab.click(each("1×", "10×"))
   tab.click("Start")
-  expect progress(tab) == "Running A, repeat 1 of 5"
+  expect progress(tab) == "Running A, repeat 1 of 5" and tab.is_visible(luck)
 
   wait_for(tab, "Completed all 5 repeats")
   expect notebook_lines(tab) == rushed_lines("Study 1, A")
+  expect dots_in_row(tab, 1) == ["5 under 200"]
+  expect tab.name_of(css(".pile [role=img]")) == "Caught at 200 draws: 5 repeats"
+  expect tab.texts(css(".summary > *")) == ["Caught in 5 of 5", "Half were caught by 200 draws"]
+  expect tab.is_visible(luck)
 }
 
 test "a stop or a reload ends a study for good, and keeps its finished repeats"
@@ -125,6 +150,8 @@ test "a stop or a reload ends a study for good, and keeps its finished repeats"
   draws = tab.texts(css(".chart-panel h2"))[0].replace(" draws", "")
   if each(false, true) { reload(tab) } else { tab.click("Stop") }
   expect progress(tab) == "Stopped after 3 of 10 repeats"
+  expect dots_in_row(tab, 1) == ["2 under 200"] and dots_in_row(tab, 2) == ["1 under 1.5k"]
+  expect tab.count(css(".summary")) == 0 and tab.is_visible(luck)
   lines = notebook_lines(tab)
   expect lines.size == 4 and lines[1].contains("Study 1, B, repeat 1 ")
   expect lines[3].ends_with("Study 1, B, repeat 2 {draws} No bias found yet")
@@ -227,4 +254,57 @@ test "a part that someone is holding at the start neither moves nor holds up the
   tab.finger_up()
   expect notebook_lines(tab) == rushed_lines("Study 1, A")
   expect tab.bounding_box("Move the exit tube").x > tab.bounding_box("Move the blower").x + 15.0
+}
+
+// Opens the page on the results of four machines with 20 repeats each.
+pub fn open_largest_study() -> BrowserTab {
+  altered = Setup { ..Lesson.lopsided.setup(), heavy: [2, 9, 13, 14, 15, 20] }
+  machines = [Lesson.rushed.setup(), Lesson.weighted.setup(), Setup {}, altered]
+  (spread, passed, starved) = ([200, 400, 700, 700, 2000].map(caught_at), not_caught(), too_few(9))
+  endings =
+    List.filled_by(20, at => at).flat_map(at => [spread[0], spread[at % 5], passed, starved])
+  tab = open_page()
+  saved = json.encode(study_of(machines, 20, endings))
+  tab.store(:session, "work", `{"setup":{},"entries":[],"study":` + saved + "}")
+  reload(tab)
+  tab
+}
+
+fn is_in_window(tab: BrowserTab, target: Str, width: Int, height: Int) -> Bool {
+  tab.bounding_boxes(target).all(
+    box => box.x >= 0.0
+      and box.y > -1.0
+      and box.x + box.width <= F64(width)
+      and box.y + box.height <= F64(height)
+  )
+}
+
+test "the largest study's results can all be seen with the large machine, even in a small window" {
+  set_time_limit(8m)
+  tab = open_largest_study()
+  (width, height) = each((1024, 600), (390, 740))
+  tab.resize(width, height)
+  wait(200ms)
+  tab.scroll_by(css("h1"), 0.0, tab.bounding_box(css("#hall")).y)
+  expect is_in_window(tab, css("#hall, #results"), width, height)
+  expect not tab.bounding_box(css("#hall")).overlaps(tab.bounding_box(css("#results")))
+  expect not tab.overflows_horizontally(css("html, .lessons, #results, .plot, .axis small"))
+
+  (last_row, note) = (tab.bounding_box(css(".plot li:last-child")), tab.bounding_box(css(".luck")))
+  expect last_row.y + last_row.height <= note.y
+  expect [1, 2, 3, 4].map(row => dots_in_row(tab, row).join(", ")) == [
+    "20 under 200",
+    "4 under 200, 4 under 400, 8 under 700, 4 under 2k",
+    "20 under Not caught",
+    "20 under Too few draws",
+  ]
+
+  // The results outlast a change of plan, and the next start replaces them and brings them into
+  // view.
+  before = tab.texts(css("#results"))
+  add_lessons(tab, ["Lopsided", "Three heavy", "Baffled"])
+  expect tab.texts(css("#results")) == before
+  tab.click("Start")
+  expect tab.texts(css("#results h2, .machine b")) == ["Study 2", "A", "B", "C"]
+  expect tab.count(css(".pile i")) == 0 and is_in_window(tab, css("#hall, #results"), width, height)
 }

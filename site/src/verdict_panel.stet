@@ -51,9 +51,7 @@ view Look(draws: Int, look: read Tally?, is_next: Bool) {
         <b style.height="{bar_percent(seen)}%">{wording.bar_figure(seen)}</b>
       }
     </div>
-    <small>
-      {if draws < 1000 { "{draws}" } else { "{F64(draws) / 1000.0}k" }}
-    </small>
+    <small>{wording.look_label(draws)}</small>
   </li>
 }
 

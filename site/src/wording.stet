@@ -78,6 +78,10 @@ pub fn explanation(tested: Trial) -> Text {
 // It isn't rounded, or the page would announce a different test from the one that it runs.
 pub fn limit() -> Text { (F64(tally.limit_in_thousandths) / 1000.0).to_fixed(3) }
 
+pub fn look_label(draws: Int) -> Text {
+  if draws < 1000 { "{draws}" } else { "{F64(draws) / 1000.0}k" }
+}
+
 // The whole number that's written on a look's bar. A pass is never rounded up past the limit.
 pub fn bar_figure(look: Tally) -> Text {
   highest_pass = (F64(tally.limit_in_thousandths) / 1000.0).floor()
