@@ -1,7 +1,7 @@
 import ./experiment { landed, scripted }
 import ./numbers { Number }
 
-fn in_turn(draws: Int) -> List<Number> { List.filled_by(draws, at => at % 20 + 1) }
+pub fn in_turn(draws: Int) -> List<Number> { List.filled_by(draws, at => at % 20 + 1) }
 
 // Balls 1 and 2 win this often, and each of the others nine times.
 pub fn nine_each_but(first: Int, second: Int) -> List<Number> {

@@ -25,7 +25,7 @@ fn chi_square_of(wins: [Int]) -> F64 {
   wins.sum(count => (F64(count) - share) * (F64(count) - share) / share)
 }
 
-fn click_seat(tab: BrowserTab, id: Int) {
+pub fn click_seat(tab: BrowserTab, id: Int) {
   seat = looking.seat_of(tab, id)
   tab.point_at(css("main"), F64(seat.center.x), F64(seat.center.y))
   tab.pointer_down()

@@ -1,8 +1,10 @@
 // How a study is going, or how it went.
+import browser
 import ./lab
 import ./notebook
 import ./planning { Position, letter }
 import ./results { Column }
+import ./spreadsheet
 import ./study { Study }
 import ./wording
 
@@ -16,6 +18,7 @@ pub view ResultsPanel(shown: Study) {
       if lab.is_studying {
         <button class="primary small" on.click={lab.stop_study()}>"Stop"</button>
       }
+      <button class="small" on.click={download(shown)}>"Download CSV"</button>
     </header>
     <div class="plot" class.crowded={shown.plan.repeats > 5}>
       // Each pile of dots names its own column to a screen reader.
@@ -29,6 +32,10 @@ pub view ResultsPanel(shown: Study) {
     </div>
     <p class="luck">"Luck alone catches a fair machine in up to one repeat in 20."</p>
   </section>
+}
+
+fn download(shown: Study) {
+  Files.download(Files.from_bytes("study-{shown.number}.csv", "text/csv", spreadsheet.csv_of(shown)))
 }
 
 view Row(shown: Study, machine: Position) {

@@ -5,6 +5,7 @@ import ./ending { caught_at, not_caught, too_few }
 import ./lessons { Lesson }
 import ./setup { Setup }
 import ./study { study_of }
+import ./experiment { Experiment }
 import ./lab { KnownSeed }
 import ./looking { open_page }
 import ./seeds { Seeds }
@@ -102,6 +103,17 @@ fn dots_in_row(tab: BrowserTab, row: Int) -> List<Text> {
   piles
 }
 
+// The lines of the CSV that follow its headings.
+fn csv_lines(tab: BrowserTab) -> List<Text> {
+  tab.click("Download CSV")
+  file = tab.downloads().last() else panic("nothing was downloaded")
+  file.text().lines()[1..].map(line => "{line}")
+}
+
+fn wins_in(line: Str) -> List<Int> {
+  line.split(',').list()[7..].map(cell => cell.to_int() else panic("{cell} isn't a count"))
+}
+
 const luck = "Luck alone catches a fair machine in up to one repeat in 20."
 
 fn rushed_lines(mark: Str) -> List<Text> {
@@ -127,6 +139,9 @@ test "the rushed machine is caught at exactly 200 draws in each of five repeats,
   expect tab.name_of(css(".pile [role=img]")) == "Caught at 200 draws: 5 repeats"
   expect tab.texts(css(".summary > *")) == ["Caught in 5 of 5", "Half were caught by 200 draws"]
   expect tab.is_visible(luck)
+
+  wins = csv_lines(tab).map(line => wins_in(line))
+  expect wins.map(counts => counts.sum()) == [200, 200, 200, 200, 200] and Set.of(wins).size == 5
 }
 
 test "a stop or a reload ends a study for good, and keeps its finished repeats"
@@ -152,6 +167,7 @@ test "a stop or a reload ends a study for good, and keeps its finished repeats"
   expect progress(tab) == "Stopped after 3 of 10 repeats"
   expect dots_in_row(tab, 1) == ["2 under 200"] and dots_in_row(tab, 2) == ["1 under 1.5k"]
   expect tab.count(css(".summary")) == 0 and tab.is_visible(luck)
+  expect csv_lines(tab).map(line => "{line.first_bytes(4)}") == ["A,1,", "B,1,", "A,2,"]
   lines = notebook_lines(tab)
   expect lines.size == 4 and lines[1].contains("Study 1, B, repeat 1 ")
   expect lines[3].ends_with("Study 1, B, repeat 2 {draws} No bias found yet")
@@ -307,4 +323,100 @@ test "the largest study's results can all be seen with the large machine, even i
   tab.click("Start")
   expect tab.texts(css("#results h2, .machine b")) == ["Study 2", "A", "B", "C"]
   expect tab.count(css(".pile i")) == 0 and is_in_window(tab, css("#hall, #results"), width, height)
+}
+
+test "a machine with a blocked tube has too few draws, and doesn't hold up the study" {
+  set_time_limit(8m)
+  tab = open_page()
+  tab.type("Mixing time", "0")
+  tab.click("Build")
+  tab.click("Add a baffle")
+  wait(200ms)
+  for (from, to) in [((-0.35, -0.38), (0.45, -0.85)), ((-0.7, -0.15), (-0.45, -0.85))] {
+    looking.drag_in_large_machine(tab, from, to)
+    tab.pointer_up()
+  }
+
+  tab.click("Study")
+  tab.click("Add this machine")
+  add_lessons(tab, ["Rushed"])
+  tab.click("10×")
+  tab.click("Start")
+  wait_for(tab, "Completed all 10 repeats")
+  expect dots_in_row(tab, 1) == ["5 under Too few draws"] and dots_in_row(tab, 2) == ["5 under 200"]
+  expect tab.texts(css(".summary > *")) == [
+    "Caught in 0 of 5",
+    "Too few draws to say",
+    "Caught in 5 of 5",
+    "Half were caught by 200 draws",
+  ]
+  expect notebook_lines(tab) == rushed_lines("Study 1, B")
+
+  lines = csv_lines(tab)
+  expect lines.size == 10
+  for at in 0..5 {
+    expect lines[2 * at] == "A,{at + 1},0.0,,0,too few draws,0{",0".repeat(20)}"
+    expect lines[2 * at + 1].starts_with("B,{at + 1},2.0,,0,caught,200,")
+  }
+}
+
+// The page's experiments get the seeds 1, 2, 3 and so on.
+type CountingSeeds { given: Int = 0 }
+
+CountingSeeds is Seeds {
+  fn next(edit self) -> Int {
+    @given += 1
+    @given
+  }
+}
+
+// The wins at the last look of an experiment that's run with no page and no study.
+fn last_look(setup: Setup, seed: Int) -> List<Int> {
+  var alone = Experiment(setup, seed)
+  while alone.trial.next_look() is not none { alone.step() }
+  alone.trial.tally.counts.map(wins => Int(wins))
+}
+
+test "however a study is watched, its dots, notebook and CSV are those of the same experiments run alone"
+    with Seeds = CountingSeeds {} {
+  set_time_limit(8m)
+  tab = open_page()
+  for lesson in ["Nearly enough", "Rushed"] {
+    wait(200ms)
+    add_lessons(tab, [lesson])
+  }
+
+  // That makes three experiments before the study. The third has draws, which must stay out of it.
+  tab.click("10×")
+  wait(1300ms)
+  tab.click("Start")
+  while not progress(tab).contains("repeat 3") {
+    for at, speed in ["¼×", "3×", "Pause", "1×", "10×"] {
+      tab.click(speed)
+      tab.click(if at % 2 == 0 { "By start" } else { "By number" })
+      wait(200ms)
+      lab.click_seat(tab, 7 + at)
+      tab.hover(css("#chart > :first-child"))
+      before = tab.texts(css(".chart-panel h2, #results"))
+      wait(if speed == "10×" { 1s } else { 300ms })
+      expect speed != "Pause" or tab.texts(css(".chart-panel h2, #results")) == before
+    }
+  }
+
+  tab.click("Stop")
+  (lines, entries) = (csv_lines(tab), notebook_lines(tab))
+  expect entries[0] == "1 2.0 s None standard 241 Bias found at 200 draws"
+  expect lines.size >= 4
+    and entries.size == lines.size + 1
+    and tab.count(css(".pile i")) == lines.size
+  for at, line in lines {
+    wins = last_look([Lesson.nearly_enough, Lesson.rushed][at % 2].setup(), at + 4)
+    (mark, draws) = ("{["A", "B"][at % 2]}, repeat {at / 2 + 1}", wins.sum().with_commas())
+    expect wins_in(line) == wins
+    expect entries[at + 1].ends_with("{mark} {wins.sum()} Bias found at {draws} draws")
+
+    alike = lines.count(other => other[0] == line[0] and wins_in(other).sum() == wins.sum())
+    expect tab.count(css(".plot li:nth-child({at % 2 + 1}) [aria-label^='Caught at {draws} '] i"))
+      == alike
+  }
 }
