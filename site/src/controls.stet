@@ -50,7 +50,9 @@ pub view Controls() {
     <footer>
       <Speeds/>
       <div class="buttons">
-        <button disabled={lab.is_studying} on.click={lab.start_over()}><Icon name={icons.rotate_ccw}/>"Run again"</button>
+        <button disabled={lab.is_studying} on.click={lab.start_over()}>
+          <Icon name={icons.rotate_ccw}/>"Run again"
+        </button>
         <button on.click={@is_reading = true}><Icon name={icons.notebook_pen}/>"Notebook"</button>
       </div>
     </footer>
@@ -99,7 +101,12 @@ view Lessons() {
   <section aria-label="Things to try">
     <div class="lessons">
       for lesson in Lesson.all {
-        <button class="small" aria-pressed={@current == lesson} disabled={lab.is_studying} on.click={open(lesson)}>
+        <button
+          class="small"
+          aria-pressed={@current == lesson}
+          disabled={lab.is_studying}
+          on.click={open(lesson)}
+        >
           {lesson.label}
         </button>
       }

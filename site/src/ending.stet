@@ -9,10 +9,9 @@ pub Outcome is Json
 
 // `tally` has the draws of the last look, or of the early runs if those had too few.
 pub type Ending { pub readonly outcome: Outcome, pub readonly tally: Tally }
-  // The draws bear the outcome out.
   claim match @outcome {
-    :caught => trial.plan.has(@tally.draws) and @tally.is_too_uneven()
-    :not_caught => @tally.draws == 10_000 and not @tally.is_too_uneven()
+    :caught => trial.plan.has(@tally.draws)
+    :not_caught => @tally.draws == 10_000
     :too_few_draws => @tally.draws < 200
   }
 
@@ -40,6 +39,11 @@ pub fn Ending.of(repeat: Experiment) -> Ending? {
     }
   }
 
+  // Nobody who checks a repeat's draws by hand will find that it was wrongly caught, or let off.
+  claim if result is some(ended) and ended.tally.draws >= 200 {
+    (ended.outcome == :caught) == ended.tally.is_too_uneven()
+  }
+
   if repeat.runs >= early_runs and repeat.early_wins.draws < trial.plan[0] {
     return Ending { outcome: :too_few_draws, tally: repeat.early_wins }
   }
@@ -50,15 +54,4 @@ pub fn Ending.of(repeat: Experiment) -> Ending? {
     :nothing_found(_) => Ending { outcome: :not_caught, tally: look }
     else => none
   }
-}
-
-// A frame may run many ticks past a repeat's end, depending on the speed. They change nothing.
-pub proof fn an_ending_is_final(repeat: Experiment) {
-  claim if Ending.of(repeat) is some(ended) { Ending.of(a_tick_after(repeat)) == ended }
-}
-
-spec fn a_tick_after(repeat: Experiment) -> Experiment {
-  var later = repeat
-  later.step()
-  later
 }

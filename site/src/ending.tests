@@ -12,7 +12,9 @@ pub fn nine_each_but(first: Int, second: Int) -> List<Number> {
 }
 
 // How a repeat ends if its draws are even, except that ball 1 wins the last 200 of this many.
-pub fn caught_at(draws: Int) -> Ending { ending_after(0, in_turn(draws - 200) + List.filled(200, 1)) }
+pub fn caught_at(draws: Int) -> Ending {
+  ending_after(0, in_turn(draws - 200) + List.filled(200, 1))
+}
 
 pub fn not_caught() -> Ending { ending_after(0, in_turn(10_000)) }
 

@@ -1,6 +1,7 @@
 // One experiment: a hall of machines whose draws fly to the chart and are put to the test. Its
 // setup can't be changed, so draws from different machines are never tested together.
 import ./ball { ticks_per_second }
+import ./ending { Ending }
 import ./hall { Hall, MachineId, Outcome }
 import ./numbers { Number }
 import ./rig { Rig }
@@ -82,6 +83,9 @@ pub fn Experiment.step(edit self) {
   // The early wins gain the winners of those runs that are among the first 1,000, and no others.
   claim has_gained(old @early_wins, @early_wins, early_winners(old @runs, reported))
 
+  // A frame may run many ticks past a repeat's end, depending on the speed. They change nothing.
+  claim if old Ending.of(self) is some(ended) { Ending.of(self) == ended }
+
   // No draw is left in the air.
   claim if @flights.first() is some(next) { @hall.tick - next.launch_tick < flight_ticks }
 
@@ -97,6 +101,8 @@ pub fn Experiment.step(edit self) {
 fn Experiment.report(edit self, outcomes: [Outcome]) {
   for at, outcome in outcomes {
     invariant numbers_of(@flights) == numbers_of(old @flights) + winners_of(outcomes[..at])
+    invariant @runs == old @runs + at
+    invariant has_gained(old @early_wins, @early_wins, early_winners(old @runs, outcomes[..at]))
 
     @runs += 1
     if outcome.winner is some(number) {

@@ -9,6 +9,7 @@ const key_step = 0.06
 
 pub view Handles(seat: Seat) {
   <AimCone seat={seat}/>
+
   // A study drops any drag that's under way, since a disabled handle may never hear it end.
   for grip in parts.grips_of(lab.chosen) key grip.label() {
     <Handle key={lab.is_studying} grip={grip} seat={seat}/>

@@ -19,7 +19,9 @@ Work is Json
 live saved =
   storage.slot("work", Work { setup: Lesson.well_mixed.setup(), entries: [] }, area: :session)
 
-fn save() { @saved.set(Work { setup: @own, entries: @entries, plan: @plan, study: @latest_study }) }
+fn save() {
+  @saved.set(Work { setup: @own, entries: @entries, plan: @plan, study: @latest_study })
+}
 
 // A study puts its machines on the stage in turn, and leaves the class's own as it was.
 var own: Setup = @saved.value.setup

@@ -50,6 +50,12 @@ pub data Summary { how_often: Text, how_soon: Text }
 // Only a completed study is summed up, so nobody can stop at an answer that they like.
 pub fn summary(shown: Study, machine: Position) -> Summary? {
   claim (result is none) == (shown.finished.size < shown.plan.machines.size * shown.plan.repeats)
+  claim if result is some(words) and machine < shown.plan.machines.size {
+    caught =
+      shown.finished.count(done => done.turn.machine == machine and done.ending.outcome == :caught)
+    words.how_often == "Caught in {caught} of {shown.plan.repeats}"
+      and words.how_soon == how_soon(shown.endings_of(machine))
+  }
 
   if not shown.is_complete() { return none }
   endings = shown.endings_of(machine)
@@ -76,8 +82,11 @@ fn how_soon(endings: [Ending]) -> Text {
     }
 
   if endings.any(ended => ended.outcome == :too_few_draws) { return "Too few draws to say" }
-  for look in trial.plan {
+  for at, look in trial.plan {
+    invariant every earlier in 0..at { not is_half_by(trial.plan[earlier], endings) }
+
     caught = endings.count(ended => ended.outcome == :caught and ended.tally.draws <= look)
+    prove is_half_by(look, endings) == (2 * caught >= endings.size)
     if 2 * caught >= endings.size { return "Half were caught by {look.with_commas()} draws" }
   }
 

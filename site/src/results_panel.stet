@@ -35,7 +35,9 @@ pub view ResultsPanel(shown: Study) {
 }
 
 fn download(shown: Study) {
-  Files.download(Files.from_bytes("study-{shown.number}.csv", "text/csv", spreadsheet.csv_of(shown)))
+  Files.download(
+    Files.from_bytes("study-{shown.number}.csv", "text/csv", spreadsheet.csv_of(shown))
+  )
 }
 
 view Row(shown: Study, machine: Position) {

@@ -23,6 +23,11 @@ pub type Study {
     done.turn.machine == at % @plan.machines.size
       and done.turn.repeat == at / @plan.machines.size + 1
   }
+  // allow(slow-guard): there are at most four machines and 80 repeats.
+  claim every machine in 0..@plan.machines.size {
+    @finished.count(done => done.turn.machine == machine)
+      == @finished.size / @plan.machines.size + Int(machine < @finished.size % @plan.machines.size)
+  }
   // The plan is fixed, and a study that has ended has ended for good.
   claim every method { identical(@plan, old @plan) and @number == old @number }
   claim every method {
