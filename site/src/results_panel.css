@@ -10,7 +10,7 @@ hgroup p { margin: 0; font-size: 0.82rem; line-height: 1.25; color: #ecc985; }
 p { margin: 0; font-size: 0.8rem; line-height: 1.2; }
 .luck { color: var(--muted-foreground); }
 
-.plot { --dot: 7px; flex: 1; display: flex; flex-direction: column; min-height: 0; overflow-y: auto; }
+.plot { --dot: 9px; flex: 1; display: flex; flex-direction: column; min-height: 0; overflow-y: auto; }
 .plot.crowded { --dot: 5px; }
 .axis, .piles { display: grid; grid-template-columns: repeat(10, minmax(0, 1fr)) repeat(2, minmax(0, 1.7fr)); column-gap: 2px; }
 .axis { position: sticky; top: 0; align-items: end; text-align: center; color: var(--muted-foreground); background: #0d1122; }
@@ -18,8 +18,8 @@ p { margin: 0; font-size: 0.8rem; line-height: 1.2; }
 .looks { grid-area: 1 / 1 / 2 / 11; }
 .axis small:nth-last-child(-n + 2) { grid-row: 1 / 3; }
 
-ol { flex: 1; display: flex; flex-direction: column; gap: 3px; margin: 2px 0 0; padding: 0; list-style: none; }
-li { flex: 1 0 auto; display: flex; flex-direction: column; gap: 1px; max-height: 130px; margin: 0; }
+ol { flex: 1; display: grid; grid-auto-rows: minmax(min-content, 105px); min-height: 0; gap: 3px; margin: 2px 0 0; padding: 0; list-style: none; }
+li { display: flex; flex-direction: column; gap: 1px; margin: 0; }
 .machine { color: var(--muted-foreground); }
 .machine b { color: #ecc985; }
 .summary { display: flex; justify-content: space-between; }
@@ -37,10 +37,11 @@ li { flex: 1 0 auto; display: flex; flex-direction: column; gap: 1px; max-height
   #results, ol { gap: 8px; }
   li { gap: 3px; }
   p { font-size: 0.88rem; }
-  .plot { --dot: 8px; }
+  .plot { --dot: 11px; }
   .plot.crowded { --dot: 6px; }
 }
 
 @media (max-width: 960px) {
   #results { width: auto; margin: 0 8px 10px; }
+  ol { grid-auto-rows: auto; }
 }
