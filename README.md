@@ -9,6 +9,7 @@ An air-blown raffle machine tumbles 20 numbered balls, while 240 small copies ru
 - **Tamper:** shorten the mixing time, or make some balls heavier. Two seconds of mixing is caught at the first look, three and a half usually takes a couple of thousand draws, and six passes.
 - **Build:** drag the balls into any loading order. On the large machine, drag the blower, its aim, the exit tube and up to four baffles, or move them with the arrow keys. A lesson replaces the machine, and offers Undo for ten seconds if it was your own. Only lessons have Undo.
 - **Watch:** click a copy to see it large, point at a column to read that ball's wins and follow it in every machine, and run at up to ten times the speed. Tab reaches the columns too, and a slider that chooses the large machine. Six lessons give places to start, and the notebook compares how many draws each experiment took to catch.
+- **Study:** add up to four machines to a plan, and have the page repeat the experiment on each. The results stand beside the machines, with "Stop" and "Download CSV".
 
 Work lasts for the tab alone, so the next class at a shared computer starts afresh. That's the machine, the notebook, and a study's plan and results. A reload starts the count again, and the notebook keeps the experiment that was running as it stood at its latest look.
 
@@ -38,6 +39,10 @@ These are proved:
 - **The verdict's words follow the test.** They are "Bias found at", with the look that failed, exactly when one has. Otherwise they are "Too few draws" under 200, "No bias found yet" under 10,000, and then "No bias found". The explanation begins with the matching words, and the notebook has the same verdict. A caption names a ball only if that machine drew it, and says that none found the tube only when the gate's time is up.
 - **A look fails exactly when chi-square is over the limit,** worked out in whole numbers. A perfectly even tally never fails, and one of 1,000 draws or more in which some ball has never won always does.
 - **A row's share is that of the balls that were loaded in it,** to the nearest percent, and each draw belongs to one row.
+- **A plan has at most four machines, no two the same,** and refuses no other. What counts as the same is only tested. An empty plan can't be started, and a study's plan never changes.
+- **A repeat is caught only when one of its own planned looks fails, and then has just that look's draws.** It has too few draws exactly when fewer than 200 of its first 1,000 runs have a winner. Otherwise it ends as soon as a look fails or the tenth passes. Running on past its end changes neither its outcome nor its draws.
+- **A study keeps each repeat that it's given exactly once, under the machine whose turn it was,** whatever the outcome. The machines take turns, a completed study has exactly the planned repeats of each, and one that has ended never gains another. That the repeat was run on that machine is checked on every call.
+- **Each repeat has one dot, in the column of its outcome, and only a completed study is summed up.** The summary's words follow from that machine's repeats by the rule above. A finished repeat's line in the notebook has its draws and its outcome, and one with too few draws has no line.
 
 The proofs stop at the values and words that the views are given, so what reaches the screen is only tested. They say nothing of a tally so large that chi-square's sum would overflow, but a look has at most 10,000 draws, which is far too few for that. Six small claims also rest on Stet's experimental model of a page: the balls are moved while the blower is on, the code that moves them is told the truth about the blower and the gate, an experiment takes its seed from `Seeds`, that port gives a random one, and neither the buttons for speed nor those for the chart's order call `start_over`.
 
@@ -46,6 +51,9 @@ That the tube's axis has a length of 1 is checked at run time, whenever the tube
 These are only tested:
 - **The way of watching never changes the draws or the count.** That's the speed, the chart's order, the machine shown large, the ball picked out and the window's size. A test changes them all, and compares the page with the same experiment run unwatched.
 - **Any change to the machine starts the count again,** and "Run again" gives new draws. No two runs have the same start.
+- **The page hands each finished repeat to the study and the notebook once, and starts the next afresh, so no draw counts in two.** A test watches a study in changing ways, and compares its dots, notebook and CSV with the same experiments run alone. The CSV's cells and the notebook's marks are only tested too.
+- **Nothing changes the machine or the plan during a study.** "Stop" and a reload end it, and the machine from before comes back.
+- At 1024 by 600, Tamper and Build need no scrolling. There and at 390 wide, four machines' results show together with the large machine. Very long descriptions may have to be scrolled to.
 - Balls bounce off the wall and off each of four baffles, don't jump, and keep their momentum in a collision. Baffles turn the air, and nothing is drawn through a blocked tube or a gap that's an eighth narrower than a ball.
 - Moving a baffle keeps its shape, and a drag undoes nothing that someone else changes meanwhile. Every kind of change outlasts a reload.
 - The numbers are only paint: with the same start and weights, the same place wins whichever ball is in it.
@@ -64,7 +72,8 @@ It's all in site/src. The balls move on the CPU, where the claims are about the 
 | The test | tally, trial, shares, wording, notebook |
 | A machine | loading, chamber, setup, parts, lessons, air, ball, rig, machine |
 | Many machines | hall, experiment |
+| A study | planning, ending, study, results, spreadsheet |
 | The picture | scene, layout, machines, cabinet, marble, numerals, wisps, streak, flights, chart, paint |
-| The page | app, lab, watching, seeds, player, controls, tampering, building, handles, swatch, chart_panel, verdict_panel, notebook_dialog |
+| The page | app, lab, watching, seeds, player, controls, tampering, building, studying, handles, swatch, chart_panel, verdict_panel, results_panel, notebook_dialog |
 
-The page uses Stet's look, icons, tabs, dialog, tooltips, toasts, sortable and data_table. The chart's columns have no tooltips, since one keeps the words that it opened with while the wins go up. The machine's handles don't use extra/sortable/dragging, since there a finger has to rest before it can drag. They don't use widgets/shortcuts either, since their arrow keys belong to the handle that has the focus.
+The page uses Stet's look, icons, tabs, dialog, tooltips, toasts, sortable and data_table. A study's results don't use data_table, since its columns are at least 48 pixels wide and become cards on a phone, where twelve have to share one axis. The chart's columns have no tooltips, since one keeps the words that it opened with while the wins go up. The machine's handles don't use extra/sortable/dragging, since there a finger has to rest before it can drag. They don't use widgets/shortcuts either, since their arrow keys belong to the handle that has the focus.
