@@ -12,7 +12,7 @@ main {
 }
 
 .stage {
-  position: relative; min-width: 0;
+  position: relative; min-width: 0; min-height: 0;
   display: grid; grid-template: 1fr clamp(220px, 31%, 340px) / 1fr clamp(290px, 30%, 360px);
 }
 .stage > * { position: relative; }

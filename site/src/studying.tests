@@ -303,6 +303,7 @@ test "the largest study's results can all be seen with the large machine, even i
   wait(200ms)
   tab.scroll_by(css("h1"), 0.0, tab.bounding_box(css("#hall")).y)
   expect is_in_window(tab, css("#hall, #results"), width, height)
+  expect width == 390 or is_in_window(tab, css("main, .stage, aside footer"), width, height)
   expect not tab.bounding_box(css("#hall")).overlaps(tab.bounding_box(css("#results")))
   expect not tab.overflows_horizontally(css("html, .lessons, #results, .plot, .axis small"))
 
