@@ -8,7 +8,7 @@ An air-blown raffle machine tumbles 20 numbered balls, while 240 small copies ru
 
 - **Tamper:** shorten the mixing time, or make some balls heavier. Two seconds of mixing is caught at the first look, three and a half usually takes a couple of thousand draws, and six passes.
 - **Build:** drag the balls into any loading order. On the large machine, drag the blower, its aim, the exit tube and up to four baffles, or move them with the arrow keys. A lesson replaces the machine, and offers Undo for ten seconds if it was your own. Only lessons have Undo.
-- **Watch:** click a copy to see it large, point at a column to read that ball's wins and follow it in every machine, and run at up to ten times the speed. Tab reaches the columns too, and a slider that chooses the large machine. Six lessons give places to start, and the notebook compares how many draws each experiment took to catch.
+- **Watch:** click a copy to see it large, point at a column to read that ball's wins and follow it in every machine, and run at up to ten times the speed. Tab reaches the columns too, and a slider that chooses the large machine. Six lessons give places to start, and the notebook compares how many draws each experiment took to catch. The large machine's caption is below the machines, where no part can cover it.
 - **Study:** add up to four machines to a plan, and have the page repeat the experiment on each. The results stand beside the machines, with "Stop" and "Download CSV".
 
 Work lasts for the tab alone, so the next class at a shared computer starts afresh. That's the machine, the notebook, and a study's plan and results. A reload starts the count again, and the notebook keeps the experiment that was running as it stood at its latest look.
@@ -18,6 +18,14 @@ It looks at the tally ten times: at 200, 400, 700, 1,000, 1,500, 2,000, 3,000, 5
 
 Any change to the machine starts a new experiment. A run in which no ball finds the tube within 2.5 seconds isn't a draw, and the page says how many there were. The gate doesn't wait for a ball that's only partly in the tube, which is put back, or stays in the mouth if a baffle is in the way. Runs are counted in a fixed order, so that quick winners don't come first.
 
+## Naming balls
+Once a look has failed, words above the chart name the balls that are outside its band, as in "Biased toward 1, 5 and 19. Biased against 2 and 14." Each named ball's column has an arrow, up or down.
+
+- **No ball is named until the verdict is "Bias found".** The page reports bias only when the test fails, and even a fair machine usually has a ball outside the band. A study's repeat ends at the look that fails, so it never names any.
+- **The band** is the one that's drawn: a fair share, give or take two standard deviations. A ball exactly on its edge is inside.
+- **The words and arrows follow the chart as draws land,** while the verdict stays with the look that failed. So they can change, and may name nobody.
+- **Numbers are in rising order,** whatever the chart's order, and a sentence with no ball to name is left out.
+
 ## Studies
 One experiment gives a noisy answer, so a study repeats it and compares machines.
 
@@ -26,6 +34,7 @@ One experiment gives a noisy answer, so a study repeats it and compares machines
 - **While a study runs,** every way of watching works. The plan is fixed, "Run again" and all that changes the machine are disabled, and a lesson's Undo is withdrawn. Like any experiment, it waits while the tab is hidden.
 - **"Stop" or a reload ends it for good,** and keeps its finished repeats. However it ends, the machine from before "Start" comes back, and begins a new experiment.
 - **The results** have a row for each machine, with a dot for each finished repeat. They stay until the next "Start", and keep their own letters if the plan is changed. Only a completed study sums up a machine, with "Caught in 7 of 10" and then "Too few draws to say" if any repeat ended so, or else the earliest look by which at least half of all its repeats were caught, or else "Fewer than half were caught".
+- **"Hide results"** is offered once a study has ended, and gives their room back to the machines. "Show results", under Study, brings them back, and so does "Start" or a reload. Neither changes a draw, a count or a record.
 - **The notebook** has each repeat that had a look, marked with its study, letter and repeat. That includes one that was cut short, which has no dot and no line in the CSV.
 - **The CSV** has the finished repeats in the order run, and can be downloaded while the study is still going.
 
