@@ -1,4 +1,5 @@
 import random
+import ./naming { Side }
 import ./tally { tally_of }
 
 test "the scale always has room for the tallest pile" (first: u8, second: u8, rest: u8) {
@@ -41,4 +42,19 @@ test "in fair raffles, about one pile in 20 lies outside the band" {
   }
 
   expect 150 < outside < 250
+}
+
+test "the band that's drawn is the one that balls are named by" {
+  // Ball 1 has every number of wins up to well past the band, at 200 draws and at 1,900 among
+  // others.
+  draws = each(200, 241, 777, 1900, 7600)
+  for wins in 0..draws / 8 {
+    tally = tally_of(wins, draws - wins, 0)
+    gap = F32(wins) - fair_share(tally)
+
+    // A thousandth of a win can't be seen, and allows for rounding on the very edge.
+    is_outside = gap.abs() > usual_wobble(tally) + 0.001
+    side: Side = if gap > 0 { :above } else { :below }
+    expect naming.side_of_band(tally, 1) == if is_outside { some(side) } else { none }
+  }
 }
