@@ -30,7 +30,7 @@ view Page() {
         <Hall/>
         if lab.latest_study is some(shown) { <ResultsPanel shown={shown}/> }
       </div>
-      <ChartPanel tally={lab.tested.tally} loaded={lab.chosen.loading}/>
+      <ChartPanel tested={lab.tested} loaded={lab.chosen.loading}/>
       <VerdictPanel tested={lab.tested} runs={lab.runs} empty_runs={lab.empty_runs}/>
     </div>
     <tooltips.Tooltips/>

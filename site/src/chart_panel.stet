@@ -1,21 +1,26 @@
 // The words round the chart. The GPU draws the columns behind `#chart`.
+import icons { Icon }
 import ./chart { Order }
 import ./lab
 import ./loading { Loading, columns }
+import ./naming
 import ./numbers { Number }
 import ./shares { Row }
 import ./swatch { Swatch }
 import ./tally { Tally }
+import ./trial { Trial }
 import ./watching
 
 const row_names: [Str; _] = ["Bottom row", "Second", "Third", "Top row"]
 
-pub view ChartPanel(tally: Tally, loaded: Loading) {
+pub view ChartPanel(tested: Trial, loaded: Loading) {
   live numbers = if watching.chart_order == :by_start {
     loaded.numbers
   } else {
     loaded.numbers.sorted()
   }
+
+  tally = tested.tally
 
   <section class="chart-panel" aria-label="Chart">
     <header>
@@ -35,6 +40,8 @@ pub view ChartPanel(tally: Tally, loaded: Loading) {
         <OrderButton order={:by_start} label="By start"/>
       </div>
     </header>
+    // This isn't a live region, since a screen reader would be interrupted many times a second.
+    if tested.verdict() is :biased(_) { <p class="named"><span>{naming.words(tested)}</span></p> }
     <div id="chart">
       for number in @numbers {
         <div
@@ -45,7 +52,13 @@ pub view ChartPanel(tally: Tally, loaded: Loading) {
           on.pointerleave={watching.spotlight(none)}
           on.focus={watching.spotlight(number)}
           on.blur={watching.spotlight(none)}
-        ></div>
+        >
+          match naming.named_side(tested, number) {
+            some(:above) => <Icon class="arrow up" name={icons.arrow_up}/>
+            some(:below) => <Icon class="arrow down" name={icons.arrow_down}/>
+            none => {}
+          }
+        </div>
       }
     </div>
     <ul class="shares" aria-label="Share of wins by starting row">

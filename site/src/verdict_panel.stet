@@ -75,7 +75,7 @@ view Method(on.close) {
       </p>
       <p>
         "Luck does that once in 200 looks, so up to one fair experiment in 20 is still accused. Even in a fair one, "
-        "expect about one pile in the chart to lie outside the band."
+        "expect about one pile in the chart to lie outside the band. So balls are only named once a look has failed."
       </p>
       <p>
         "Any change to the machine starts a new experiment. The copies differ only in a tiny nudge to each ball "
