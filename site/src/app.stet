@@ -26,9 +26,12 @@ view Page() {
         aria-label="A large raffle machine, ringed by 240 small copies"
         on.mount={await player.play(element)}
       ></canvas>
-      <div class="floor">
+      // It takes the focus when the results are hidden, so a screen reader keeps its place.
+      <div class="floor" tabindex="-1">
         <Hall/>
-        if lab.latest_study is some(shown) { <ResultsPanel shown={shown}/> }
+        if lab.latest_study is some(shown) and not watching.are_results_hidden {
+          <ResultsPanel shown={shown}/>
+        }
       </div>
       <ChartPanel tested={lab.tested} loaded={lab.chosen.loading}/>
       <VerdictPanel tested={lab.tested} runs={lab.runs} empty_runs={lab.empty_runs}/>

@@ -4,6 +4,7 @@
   border: 1px solid var(--border); border-radius: 12px; background: #0d1122;
 }
 header { display: flex; align-items: center; gap: 5px; }
+header button { padding-inline: 6px; }
 hgroup { flex: 1; min-width: 0; }
 h2 { margin: 0; font-size: 1.1rem; line-height: 1.15; }
 hgroup p { margin: 0; font-size: 0.82rem; line-height: 1.25; color: #ecc985; }

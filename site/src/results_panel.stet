@@ -6,6 +6,7 @@ import ./planning { Position, letter }
 import ./results { Column }
 import ./spreadsheet
 import ./study { Study }
+import ./watching
 import ./wording
 
 pub view ResultsPanel(shown: Study) {
@@ -17,6 +18,8 @@ pub view ResultsPanel(shown: Study) {
       </hgroup>
       if lab.is_studying {
         <button class="primary small" on.click={lab.stop_study()}>"Stop"</button>
+      } else {
+        <HideButton/>
       }
       <button class="small" on.click={download(shown)}>"Download CSV"</button>
     </header>
@@ -32,6 +35,12 @@ pub view ResultsPanel(shown: Study) {
     </div>
     <p class="luck">"Luck alone catches a fair machine in up to one repeat in 20."</p>
   </section>
+}
+
+view HideButton() {
+  claim lab.begin_next never called and lab.save never called
+
+  <button class="small" on.click={watching.hide_results()}>"Hide results"</button>
 }
 
 fn download(shown: Study) {

@@ -4,6 +4,7 @@ import ./lab
 import ./notebook
 import ./planning { letter }
 import ./setup { Setup }
+import ./watching
 
 pub view Studying() {
   <section>
@@ -29,12 +30,24 @@ pub view Studying() {
         "Start"
       </button>
     </div>
+    if watching.are_results_hidden { <ShowButton/> }
   </section>
 }
 
-// On a phone the stage is far above these controls.
+view ShowButton() {
+  claim lab.begin_next never called and lab.save never called
+
+  <button class="small" on.click={go_to_results()}>"Show results"</button>
+}
+
 fn start() {
   lab.start_study()
+  go_to_results()
+}
+
+// On a phone the stage is far above these controls.
+fn go_to_results() {
+  watching.show_results()
   Window.focus("results")
   Window.scroll_to("hall")
 }

@@ -421,3 +421,63 @@ test "however a study is watched, its dots, notebook and CSV are those of the sa
       == alike
   }
 }
+
+test "hiding a study's results gives their room back, and changes no draw, count or record" {
+  set_time_limit(8m)
+  tab = open_page()
+  tab.resize(1024, 600)
+  add_lessons(tab, ["Rushed"])
+  tab.click("10×")
+  wait(200ms)
+  handles = tab.bounding_boxes(css(".handle"))
+  tab.click("Start")
+  wait_for(tab, "Running A, repeat 3 of 5")
+  expect not tab.is_visible("Hide results") and tab.bounding_boxes(css(".handle")) != handles
+
+  tab.click("Stop")
+  wait(900ms)
+  tab.click("Pause")
+  (wins, lines) = (looking.wins_by_column(tab), notebook_lines(tab))
+  (shown, csv) = (tab.texts(css("#results")), csv_lines(tab))
+  saved = tab.stored(:session, "work")
+  expect wins.sum() > 0 and csv.size == 2 and not tab.is_visible("Show results")
+
+  tab.click("Hide results")
+  expect tab.count(css("#results")) == 0 and tab.is_focused(css(".floor"))
+  wait(200ms)
+  expect tab.bounding_boxes(css(".handle")) == handles
+  expect looking.wins_by_column(tab) == wins and notebook_lines(tab) == lines
+
+  tab.click("Show results")
+  expect tab.is_focused(css("#results")) and not tab.is_visible("Show results")
+  wait(200ms)
+  expect tab.texts(css("#results")) == shown and dots_in_row(tab, 1) == ["2 under 200"]
+  expect csv_lines(tab) == csv and tab.stored(:session, "work") == saved
+  expect looking.wins_by_column(tab) == wins
+
+  tab.click("Hide results")
+  tab.click("Start")
+  expect tab.texts(css("#results h2")) == ["Study 2"] and tab.is_focused(css("#results"))
+  expect tab.is_enabled("Stop") and not tab.is_visible("Show results")
+}
+
+test "hidden results come back into view by their button or a reload, even in a small window" {
+  set_time_limit(8m)
+  tab = open_largest_study()
+  (width, height) = each((1024, 600), (390, 740))
+  tab.resize(width, height)
+  shown = tab.texts(css("#results"))
+  tab.click("Hide results")
+  add_lessons(tab, ["Lopsided", "Three heavy", "Baffled", "Rushed"])
+  expect tab.count(css("#results")) == 0
+  expect width == 390
+    or not tab.bounding_box("Show results").overlaps(tab.bounding_box(css("aside footer")))
+
+  tab.click("Show results")
+  expect tab.texts(css("#results")) == shown
+  expect is_in_window(tab, css("#hall, #results"), width, height)
+
+  tab.click("Hide results")
+  reload(tab)
+  expect tab.texts(css("#results")) == shown
+}

@@ -19,6 +19,9 @@ pub var chart_order = Order.by_number
 pub var watched: MachineId = 0
 pub var spotlit: Number? = none
 
+// This isn't saved, so a reload shows a study's results again.
+pub var are_results_hidden = false
+
 pub fn set_speed(wanted: Speed) { @speed = wanted }
 
 pub fn watch(id: MachineId) { @watched = id }
@@ -33,3 +36,7 @@ pub fn watch_seat(seat: MachineId) {
 pub fn spotlight(number: Number?) { @spotlit = number }
 
 pub fn order_chart(order: Order) { @chart_order = order }
+
+pub fn hide_results() { @are_results_hidden = true }
+
+pub fn show_results() { @are_results_hidden = false }
