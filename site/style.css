@@ -20,13 +20,17 @@ main {
 
 /* The hall gives up some of its room to a study's results. */
 .floor { grid-column: 1 / -1; display: flex; min-height: 0; }
-#hall { position: relative; flex: 1; }
+#hall { --caption: max(18px, 3dvh); position: relative; flex: 1; margin-bottom: var(--caption); }
 #hall.over-copy { cursor: zoom-in; }
 #hall > .alert { position: absolute; inset: 40% 20% auto; }
+
+/* A part can be put almost anywhere in the machine, so the caption has a strip below the hall. */
 .caption {
-  position: absolute; margin: 0; translate: -50% -5.6em; white-space: nowrap; pointer-events: none;
-  font-family: var(--font-heading); color: #ecc985; text-shadow: 0 0 6px #080b18;
+  position: absolute; inset: 100% 0 auto; margin: 0; text-align: center; white-space: nowrap; pointer-events: none;
+  font: calc(var(--caption) * 0.8) / var(--caption) var(--font-heading); color: #ecc985;
 }
+.caption span { border-radius: 4px; background: #0d1122; }
+
 .picker {
   position: absolute; inset: 8px auto auto 8px; padding: 8px 12px;
   border: 1px solid var(--border); border-radius: 8px; background: var(--card);
@@ -43,6 +47,6 @@ dialog.notebook { width: min(950px, 94vw); max-width: none; }
   main { grid-template-columns: minmax(0, 1fr); gap: 12px; height: auto; }
   .stage { order: -1; grid-template: auto 240px 220px / minmax(0, 1fr); padding-bottom: 12px; }
   .floor { display: block; }
-  #hall { height: min(125vw, 62dvh); }
+  #hall { --caption: 18px; height: min(125vw, 62dvh); }
   #hall:has(+ #results) { height: min(125vw, 42dvh); }
 }

@@ -55,14 +55,7 @@ view Hall() {
     }
   >
     if player.seats.first() is some(large) {
-      <p
-        class="caption"
-        style.left="{large.center.x}px"
-        style.top="{large.center.y}px"
-        style.font-size="{large.radius * 0.105}px"
-      >
-        {lab.caption}
-      </p>
+      <p class="caption"><span>{lab.caption}</span></p>
       <Handles seat={large}/>
       <MachinePicker/>
     }

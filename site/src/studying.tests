@@ -481,3 +481,36 @@ test "hidden results come back into view by their button or a reload, even in a 
   reload(tab)
   expect tab.texts(css("#results")) == shown
 }
+
+// With this seed, the first lopsided machine draws ball 11.
+data SeedForEleven {}
+
+SeedForEleven is Seeds {
+  fn next(self) -> Int { 31 }
+}
+
+test "the caption is clear of the machines, their handles and the panels, and large enough to read"
+    with Seeds = SeedForEleven {} {
+  set_time_limit(8m)
+  tab = open_largest_study()
+  tab.click("Lopsided")
+  wait(9500ms)
+  tab.click("Pause")
+  for (width, height) in [(1024, 600), (390, 740), (1920, 1080)] {
+    tab.resize(width, height)
+    wait(200ms)
+    expect tab.texts(css(".caption")) == ["Machine 1 drew ball 11"]
+    (words, hall) = (tab.bounding_box(css(".caption span")), tab.bounding_box(css("#hall")))
+    expect words.height >= 14.0 and hall.x < words.x and words.x + words.width < hall.x + hall.width
+    for box in tab.bounding_boxes(css("#hall, .handle, .aim-cone, #results, .chart-panel")) {
+      expect not box.overlaps(words)
+    }
+  }
+
+  // No part reaches lower than the standard blower does, when the machine is as large as it gets.
+  tab.click("Hide results")
+  tab.click("Well mixed")
+  wait(200ms)
+  expect tab.texts(css(".caption")) == ["Machine 1 is loaded"]
+  expect not tab.bounding_box("Move the blower").overlaps(tab.bounding_box(css(".caption")))
+}
