@@ -40,7 +40,7 @@ main {
 /* In their usual corner they would cover the verdict. */
 .toasts { --toasts-inset: 1rem 1rem auto auto; }
 
-dialog.notebook { width: min(950px, 94vw); max-width: none; }
+dialog.notebook { width: min(962px, 94vw); max-width: none; }
 
 /* A narrow window scrolls, with the stage between the title and the controls. */
 @media (max-width: 960px) {

@@ -11,7 +11,7 @@ pub view NotebookDialog(entries: List<Entry>, on.close) {
     column("heavy", "Heavy balls", width: 140, cell_class: "wrap"),
     column("build", "Build", width: 136, cell_class: "wrap"),
     column("mark", "Study", hidden: not @has_repeats, width: 112, cell_class: "wrap"),
-    column("draws", "Draws", width: 84, numeric: true),
+    column("draws", "Draws", width: 96, numeric: true),
     column("caught_at", "Verdict", width: 224),
   ]
   live table = data_table.table(entries, entry => "{entry.number}", @columns, is_paged: false)
@@ -26,7 +26,11 @@ pub view NotebookDialog(entries: List<Entry>, on.close) {
         style.max-height="55vh"
       >
         view cell(entry, field) {
-          {if field == "caught_at" { entry.verdict } else { @table.cell_text(entry, field) }}
+          match field {
+            "draws" => "{entry.draws.with_commas()}"
+            "caught_at" => "{entry.verdict}"
+            else => "{@table.cell_text(entry, field)}"
+          }
         }
       </data_table.Table>
       <p class="muted">

@@ -8,6 +8,7 @@ import ./study { study_of }
 import ./experiment { Experiment }
 import ./lab { KnownSeed }
 import ./looking { open_page }
+import ./notebook { Entry }
 import ./seeds { Seeds }
 
 with test_tabs
@@ -414,7 +415,7 @@ test "however a study is watched, its dots, notebook and CSV are those of the sa
     wins = last_look([Lesson.nearly_enough, Lesson.rushed][at % 2].setup(), at + 4)
     (mark, draws) = ("{["A", "B"][at % 2]}, repeat {at / 2 + 1}", wins.sum().with_commas())
     expect wins_in(line) == wins
-    expect entries[at + 1].ends_with("{mark} {wins.sum()} Bias found at {draws} draws")
+    expect entries[at + 1].ends_with("{mark} {draws} Bias found at {draws} draws")
 
     alike = lines.count(other => other[0] == line[0] and wins_in(other).sum() == wins.sum())
     expect tab.count(css(".plot li:nth-child({at % 2 + 1}) [aria-label^='Caught at {draws} '] i"))
@@ -513,4 +514,36 @@ test "the caption is clear of the machines, their handles and the panels, and la
   wait(200ms)
   expect tab.texts(css(".caption")) == ["Machine 1 is loaded"]
   expect not tab.bounding_box("Move the blower").overlaps(tab.bounding_box(css(".caption")))
+}
+
+test "the notebook's draws have commas and sort by size, while the CSV's have none" {
+  set_time_limit(4m)
+  tab = test_tabs.open_blank_tab()
+  entries = [(4, 3000), (3, 1_234_567), (2, 700), (1, 10_000)].map(((number, draws)) => Entry {
+    number,
+    mixing: "6.0 s",
+    heavy: "None",
+    build: "standard",
+    draws,
+    caught_at: 700,
+    verdict: "Bias found at 700 draws",
+    mark: "Study 1, A, repeat 1",
+  })
+
+  saved = json.encode(study_of([Setup {}], 5, [caught_at(3000)]))
+  tab.store(
+    :session,
+    "work",
+    `{"setup":{},"entries":` + json.encode(entries) + `,"study":` + saved + "}",
+  )
+  tab.resize(1024, 600)
+  tab.visit("/")
+  expect csv_lines(tab)[0].starts_with("A,1,6.0,,0,caught,3000,")
+
+  tab.click("Notebook")
+  cells = css("dialog td:nth-last-child(2)")
+  expect tab.texts(cells) == ["3,000", "1,234,567", "700", "10,000"]
+  expect not tab.overflows_horizontally(css("dialog td"))
+  tab.click("Draws")
+  expect tab.texts(cells) == ["700", "3,000", "10,000", "1,234,567"]
 }
