@@ -1,5 +1,3 @@
-import ./wording
-
 // Goes on drawing until the balls, from 1 to 20, have these wins. They take turns while they can.
 fn drawn_to(wins: [Int], take tested: Trial = Trial()) -> Trial {
   while tested.tally.draws < wins.sum() {
