@@ -33,7 +33,7 @@ One experiment gives a noisy answer, so a study repeats it and compares machines
 - **The machines take turns,** and each repeat is an ordinary experiment with fresh starts. It's *caught* when a look fails, *not caught* when all ten pass, and has *too few draws* if fewer than 200 of its first 1,000 runs have a winner. Its draws are exactly those of that last look, or of those 1,000 runs, counting any that are still flying to the chart.
 - **While a study runs,** every way of watching works. The plan is fixed, "Run again" and all that changes the machine are disabled, and a lesson's Undo is withdrawn. Like any experiment, it waits while the tab is hidden.
 - **"Stop" or a reload ends it for good,** and keeps its finished repeats. However it ends, the machine from before "Start" comes back, and begins a new experiment.
-- **The results** have a row for each machine, with a dot for each finished repeat. They stay until the next "Start", and keep their own letters if the plan is changed. Only a completed study sums up a machine, with "Caught in 7 of 10" and then "Too few draws to say" if any repeat ended so, or else the earliest look by which at least half of all its repeats were caught, or else "Fewer than half were caught".
+- **The results** have a row for each machine, with a dot for each finished repeat. They're kept until the next "Start", and keep their own letters if the plan is changed. Only a completed study sums up a machine, with "Caught in 7 of 10" and then "Too few draws to say" if any repeat ended so, or else the earliest look by which at least half of all its repeats were caught, or else "Fewer than half were caught".
 - **"Hide results"** is offered once a study has ended, and gives their room back to the machines. "Show results", under Study, brings them back, and so does "Start" or a reload. Neither changes a draw, a count or a record.
 - **The notebook** has each repeat that had a look, marked with its study, letter and repeat. That includes one that was cut short, which has no dot and no line in the CSV.
 - **The CSV** has the finished repeats in the order run, and can be downloaded while the study is still going.
@@ -47,13 +47,14 @@ These are proved:
 - **Bias is reported exactly when a planned look has failed.** Looks come only at the ten numbers of draws above, none that's due is skipped, and later draws can't change a final verdict.
 - **The verdict's words follow the test.** They are "Bias found at", with the look that failed, exactly when one has. Otherwise they are "Too few draws" under 200, "No bias found yet" under 10,000, and then "No bias found". The explanation begins with the matching words, and the notebook has the same verdict. A caption names a ball only if that machine drew it, and says that none found the tube only when the gate's time is up.
 - **A look fails exactly when chi-square is over the limit,** worked out in whole numbers. A perfectly even tally never fails, and one of 1,000 draws or more in which some ball has never won always does.
+- **A ball is named exactly when a look has failed and its wins are now outside the band,** on the side that its sentence says. That's worked out in whole numbers, so a ball on the edge is inside. The arrows go by the same answer, each sentence's balls are in rising order, and one with no ball is left out. Writing a list of balls as "1, 5 and 19" is only tested, and so is that the GPU is given the same band to draw.
 - **A row's share is that of the balls that were loaded in it,** to the nearest percent, and each draw belongs to one row.
 - **A plan has at most four machines, no two the same,** and refuses no other. What counts as the same is only tested. An empty plan can't be started, and a study's plan never changes.
 - **A repeat is caught only when one of its own planned looks fails, and then has just that look's draws.** It has too few draws exactly when fewer than 200 of its first 1,000 runs have a winner. Otherwise it ends as soon as a look fails or the tenth passes. Running on past its end changes neither its outcome nor its draws.
 - **A study keeps each repeat that it's given exactly once, under the machine whose turn it was,** whatever the outcome. The machines take turns, a completed study has exactly the planned repeats of each, and one that has ended never gains another. That the repeat was run on that machine is checked on every call.
 - **Each repeat has one dot, in the column of its outcome, and only a completed study is summed up.** The summary's words follow from that machine's repeats by the rule above. A finished repeat's line in the notebook has its draws and its outcome, and one with too few draws has no line.
 
-The proofs stop at the values and words that the views are given, so what reaches the screen is only tested. They say nothing of a tally so large that chi-square's sum would overflow, but a look has at most 10,000 draws, which is far too few for that. Six small claims also rest on Stet's experimental model of a page: the balls are moved while the blower is on, the code that moves them is told the truth about the blower and the gate, an experiment takes its seed from `Seeds`, that port gives a random one, and neither the buttons for speed nor those for the chart's order call `start_over`.
+The proofs stop at the values and words that the views are given, so what reaches the screen is only tested. They say nothing of a tally so large that chi-square's sum would overflow, but a look has at most 10,000 draws, which is far too few for that. Eight small claims also rest on Stet's experimental model of a page: the balls are moved while the blower is on, the code that moves them is told the truth about the blower and the gate, an experiment takes its seed from `Seeds`, that port gives a random one, neither the buttons for speed nor those for the chart's order call `start_over`, and neither "Hide results" nor "Show results" calls `begin_next` or `save`.
 
 That the tube's axis has a length of 1 is checked at run time, whenever the tube is placed. The proofs about the tube rely on it.
 
@@ -62,6 +63,9 @@ These are only tested:
 - **Any change to the machine starts the count again,** and "Run again" gives new draws. No two runs have the same start.
 - **The page hands each finished repeat to the study and the notebook once, and starts the next afresh, so no draw counts in two.** A test watches a study in changing ways, and compares its dots, notebook and CSV with the same experiments run alone. The CSV's cells and the notebook's marks are only tested too.
 - **Nothing changes the machine or the plan during a study.** "Stop" and a reload end it, and the machine from before comes back.
+- **The words and arrows keep up with the chart,** each arrow is on its own ball's column in either order, and all 20 balls can be named at 1024 by 600 and at 390 wide. The words are plain text, which a screen reader can read but doesn't announce at each change. No real screen reader has been tried.
+- **Hiding a study's results** gives the large machine its old size, and leaves the draws, the notebook, the CSV and the saved work as they were.
+- The caption is clear of the machines and their handles. The notebook's draws have commas, and sort by size.
 - At 1024 by 600, Tamper and Build need no scrolling. There and at 390 wide, four machines' results show together with the large machine. Very long descriptions may have to be scrolled to.
 - Balls bounce off the wall and off each of four baffles, don't jump, and keep their momentum in a collision. Baffles turn the air, and nothing is drawn through a blocked tube or a gap that's an eighth narrower than a ball.
 - Moving a baffle keeps its shape, and a drag undoes nothing that someone else changes meanwhile. Every kind of change outlasts a reload.
@@ -78,7 +82,7 @@ It's all in site/src. The balls move on the CPU, where the claims are about the 
 
 | For | Read |
 |-|-|
-| The test | tally, trial, shares, wording, notebook |
+| The test | tally, trial, shares, naming, wording, notebook |
 | A machine | loading, chamber, setup, parts, lessons, air, ball, rig, machine |
 | Many machines | hall, experiment |
 | A study | planning, ending, study, results, spreadsheet |
