@@ -39,29 +39,42 @@ One experiment gives a noisy answer, so a study repeats it and compares machines
 - **The CSV** has the finished repeats in the order run, and can be downloaded while the study is still going.
 
 ## The rules
-These are proved:
-- **Each machine has exactly one ball of every number,** at every tick and in any loading order. The balls start in the rack's places in that order, with their own weights. Where those places are is only tested.
-- **A ball is drawn only when it's in the tube,** which means clear of the wall and between the tube's sides, to a thousandth of the chamber's radius. The blower is switched on for the whole mixing time, and only then does the gate open. While it's open, a ball that's in the tube always means a draw, and a run's winner never changes. That the air keeps the balls flying, and that the winner stays in the tube, are only tested.
-- **A ball's center leaves the chamber only through the mouth of the open tube, and never crosses a baffle. No move leaves a ball sunk in a baffle** by more than 5% of its width. This holds because every move is checked as it's made, and one that breaks the rule is undone. That happens when a ball is squeezed into a tight corner. The formulas for crossing a baffle and for sinking into one are only tested, and so is a ball's way back in from the tube.
-- **Every run reports once, when it's over, and its winner's number is the one that's counted.** Draws land in the order they were reported. No run is lost, no draw is made up, and an experiment's machine never changes.
-- **Bias is reported exactly when a planned look has failed.** Looks come only at the ten numbers of draws above, none that's due is skipped, and later draws can't change a final verdict.
-- **The verdict's words follow the test.** They are "Bias found at", with the look that failed, exactly when one has. Otherwise they are "Too few draws" under 200, "No bias found yet" under 10,000, and then "No bias found". The explanation begins with the matching words, and the notebook has the same verdict. A caption names a ball only if that machine drew it, and says that none found the tube only when the gate's time is up.
-- **A look fails exactly when chi-square is over the limit,** worked out in whole numbers. A perfectly even tally never fails, and one of 1,000 draws or more in which some ball has never won always does.
-- **A ball is named exactly when a look has failed and its wins are now outside the band,** on the side that its sentence says. That's worked out in whole numbers, so a ball on the edge is inside. The arrows go by the same answer, each sentence's balls are in rising order, and one with no ball is left out. Writing a list of balls as "1, 5 and 19" is only tested, and so is that the GPU is given the same band to draw.
-- **A row's share is that of the balls that were loaded in it,** to the nearest percent, and each draw belongs to one row.
-- **A plan has at most four machines, no two the same,** and refuses no other. What counts as the same is only tested. An empty plan can't be started, and a study's plan never changes.
+These are proved. The proofs stop at the numbers and words that the page is given to show, so all that reaches the screen is only tested.
+
+**The machines**
+- **Each machine always has exactly one ball of every number.** The balls start in the rack in the order of loading, with their own weights. Where the rack's places are is only tested.
+- **The blower is on for the whole mixing time, and only then does the gate open.** That its air keeps the balls flying is only tested.
+- **A ball is drawn only when it's in the tube.** That means that it has cleared the wall, with its center between the tube's sides, to within a thousandth of the chamber's radius. While the gate is open, a ball in the tube always means a draw, and a run's winner never changes. That the winner stays in the tube is only tested.
+- **A ball's center leaves the chamber only through the open tube, and never crosses a baffle. No move leaves a ball sunk in a baffle** by more than 5% of its width. Every move is checked as it's made, and is undone if it breaks this rule, as when a ball is squeezed into a corner. The formulas for crossing and sinking are only tested, and so is a ball's way back in from the tube.
+- **Every run is counted once, when it's over, under its winner's number.** Draws land in the order that their runs ended. No run is lost, no draw is made up, and an experiment's machine never changes.
+- **A caption names a ball only if that machine drew it,** and says that none found the tube only when the gate's time is up.
+
+**The test**
+- **Bias is reported exactly when a planned look has failed.** Looks come only at the ten numbers of draws above, none is skipped, and later draws can't change a final verdict.
+- **A look fails exactly when chi-square is over the limit,** with no rounding. A perfectly even tally never fails. From 1,000 draws on, a look always fails if some ball has never won.
+- **The verdict's words follow the test, and the notebook has the same verdict.** If a look has failed, they are "Bias found at" that look. Otherwise they are "Too few draws" under 200, "No bias found yet" under 10,000, and then "No bias found". Of the explanation below them, just the opening words are proved, and its figures are only tested.
+- **A ball is named exactly when a look has failed and its wins are now outside the band.** It's named in the sentence for its side, in rising order, and a sentence with no ball is left out. A ball on the band's edge is inside. Writing the list as "1, 5 and 19" is only tested, and so are the arrows and the band that's drawn.
+- **A rack row's share is that of the balls that were loaded in it,** to the nearest percent, and each draw belongs to one row.
+
+**Studies**
+- **A plan refuses a machine exactly when it already has four, or has the same one.** What counts as the same is only tested. An empty plan can't be started, and a study's plan never changes.
 - **A repeat is caught only when one of its own planned looks fails, and then has just that look's draws.** It has too few draws exactly when fewer than 200 of its first 1,000 runs have a winner. Otherwise it ends as soon as a look fails or the tenth passes. Running on past its end changes neither its outcome nor its draws.
-- **A study keeps each repeat that it's given exactly once, under the machine whose turn it was,** whatever the outcome. The machines take turns, a completed study has exactly the planned repeats of each, and one that has ended never gains another. That the repeat was run on that machine is checked on every call.
-- **Each repeat has one dot, in the column of its outcome, and only a completed study is summed up.** The summary's words follow from that machine's repeats by the rule above. A finished repeat's line in the notebook has its draws and its outcome, and one with too few draws has no line.
+- **A study keeps each repeat that it's given exactly once, under the letter whose turn it was,** whatever the outcome. The letters take turns, a completed study has exactly the planned repeats of each, and one that has ended never gains another. That the repeat was run on that letter's machine is only tested.
+- **Each repeat has one dot, in the column of its outcome, and only a completed study is summed up,** by the rule under Studies above.
+- **A finished repeat's line in the notebook has its draws and its outcome,** and one with too few draws has no line.
 
-The proofs stop at the values and words that the views are given, so what reaches the screen is only tested. They say nothing of a tally so large that chi-square's sum would overflow, but a look has at most 10,000 draws, which is far too few for that. Eight small claims also rest on Stet's experimental model of a page: the balls are moved while the blower is on, the code that moves them is told the truth about the blower and the gate, an experiment takes its seed from `Seeds`, that port gives a random one, neither the buttons for speed nor those for the chart's order call `start_over`, and neither "Hide results" nor "Show results" calls `begin_next` or `save`.
+The proofs about the tube rely on its direction having a length of 1, which is checked whenever the tube is placed. Those about chi-square leave out a tally so large that its sum would overflow, which a look's 10,000 draws can't reach.
 
-That the tube's axis has a length of 1 is checked at run time, whenever the tube is placed. The proofs about the tube rely on it.
+These smaller rules are proved too, but only if Stet's experimental model of a page is right:
+- The code that moves the balls runs while the blower is on, and is told the truth about the blower and the gate.
+- Each experiment is given a random seed.
+- The buttons for speed and for the chart's order never call `start_over`, which is how "Run again" and a change to the machine restart the count.
+- "Hide results" and "Show results" don't begin a new experiment, or write to the saved work.
 
 These are only tested:
 - **The way of watching never changes the draws or the count.** That's the speed, the chart's order, the machine shown large, the ball picked out and the window's size. A test changes them all, and compares the page with the same experiment run unwatched.
 - **Any change to the machine starts the count again,** and "Run again" gives new draws. No two runs have the same start.
-- **The page hands each finished repeat to the study and the notebook once, and starts the next afresh, so no draw counts in two.** A test watches a study in changing ways, and compares its dots, notebook and CSV with the same experiments run alone. The CSV's cells and the notebook's marks are only tested too.
+- **The page hands each finished repeat to the study and the notebook once, and starts the next afresh, so no draw counts in two.** A test watches a study in changing ways, and compares its dots, notebook and CSV with the same experiments run alone. The CSV's cells, the notebook's marks and the words that describe a machine are only tested too.
 - **Nothing changes the machine or the plan during a study.** "Stop" and a reload end it, and the machine from before comes back.
 - **The words and arrows keep up with the chart,** each arrow is on its own ball's column in either order, and all 20 balls can be named at 1024 by 600 and at 390 wide. The words are plain text, which a screen reader can read but doesn't announce at each change. No real screen reader has been tried.
 - **Hiding a study's results** gives the large machine its old size, and leaves the draws, the notebook, the CSV and the saved work as they were.
